@@ -1,0 +1,16 @@
+# Notes
+
+## Open questions about the spec
+- **What does inserting a number that's already there do?** The spec doesn't say. It replaces that contact and returns the earlier one, and is never refused, since a radar reports the same contact on every sweep.
+- **What is "no room"?** We take it to mean that the table already holds as many contacts as it was made for. Runs of entries don't wrap around. They spill into a few hundred spare slots past the last home slot, and those don't count toward the capacity or the load.
+
+## Rules that must always hold
+1. Every lookup agrees with a plain list of the same contacts. No contact is lost, doubled, mixed up with another or brought back.
+2. Each stored distance is its entry's true distance from home.
+3. An insertion is refused only if there's no room or a distance byte would overflow, and then the table is left as it was.
+4. Probes don't lengthen as the day wears on. A removal leaves no tombstone, so the distances are those of a new table with the same contacts.
+5. Once the table is made, nothing that it does allocates.
+6. With 100,000 slots kept 90% full, tens of millions of operations take seconds.
+
+## Other rules
+- If a table is full and a distance would overflow too, the refusal is `full`.
