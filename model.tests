@@ -1,0 +1,39 @@
+// A plain list of contacts, written from the spec's words, for the table to be compared with. It
+// calls nothing of the table's. The spec leaves the hash open, so it's told each number's home.
+import ./radar { Contact, Refusal }
+
+pub data Entry { number: u32, home: Int, contact: Contact }
+pub data Model { capacity: Int, entries: List<Entry> = [] }
+
+pub fn Model.get(self, number: u32) -> Contact? {
+  @entries.first_where(entry => entry.number == number)?.contact
+}
+
+pub fn Model.insert(edit self, entry: Entry) -> Contact? fails Refusal {
+  if edit @entries.first_where(other => other.number == entry.number) is some(existing) {
+    return replace(edit existing.contact, entry.contact)
+  }
+
+  if @entries.size == @capacity { fail :full }
+
+  // A byte has 256 values, and one of them stands for an empty slot.
+  homes = @entries.map(other => other.home) + [entry.home]
+  if layout(homes).any(distance => (distance else 0) >= 255) { fail :distance_overflow }
+  @entries.push(entry)
+  none
+}
+
+// Each slot's distance from home, or none if it's empty, up to the last slot that's occupied.
+pub fn Model.distances(self) -> List<Int?> { layout(@entries.map(entry => entry.home)) }
+
+// In the order of their homes, entries take the first free slot at or after home. No other
+// arrangement has a smaller greatest distance.
+fn layout(homes: [Int]) -> List<Int?> {
+  var slots = List<Int?>()
+  for home in homes.sorted() {
+    while slots.size < home { slots.push(none) }
+    slots.push(slots.size - home)
+  }
+
+  slots
+}

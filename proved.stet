@@ -1,0 +1,9 @@
+// This file is only here for its proofs, and the package's users can't import it.
+import ./radar { Contact, ContactNumber, Table }
+
+// `get` lends a place, so it can't have claims of its own.
+pub fn look_up(table: Table, number: ContactNumber) -> Contact? {
+  claim never allocates
+
+  table.get(number)
+}

@@ -1,0 +1,149 @@
+import ./model { Entry, Model }
+
+fn contact_at(east_cm: i32) -> Contact {
+  Contact { east_cm, north_cm: 7, east_cm_per_s: -3, north_cm_per_s: 5 }
+}
+
+// The first few numbers that have this home.
+fn numbers_at(home: Int, capacity: Capacity, count: Int) -> List<ContactNumber> {
+  var found = List<ContactNumber>(), number: ContactNumber = 0
+  while found.size < count {
+    if home_of(number, capacity) == home { found.push(number) }
+    number += 1
+  }
+
+  found
+}
+
+// A table and a plain list that take the same steps, and have to give the same answers.
+type Pair { table: Table, model: Model, inserts: i32 = 0 }
+
+fn Pair.new(capacity: Capacity) -> Pair {
+  Pair { table: Table(capacity), model: Model { capacity } }
+}
+
+// Every call stores a different contact, so that a stale or misplaced one shows.
+fn Pair.insert(edit self, number: ContactNumber) -> Refusal? {
+  @inserts += 1
+  contact = contact_at(@inserts)
+  entry = Entry { number, home: home_of(number, @table.capacity), contact }
+  replaced = @model.insert(entry) catch expected {
+    before = copy @table
+    _ = @table.insert(number, contact) catch refusal {
+      expect refusal == expected and @table == before
+      return refusal
+    }
+
+    panic("number {number} should have been refused: {expected}")
+  }
+
+  expect @table.insert(number, contact) == replaced
+  none
+}
+
+fn Pair.fill(edit self, numbers: [ContactNumber]) {
+  for number in numbers { expect @insert(number) is none }
+}
+
+fn Pair.look_up(self, number: ContactNumber) { expect @table.get(number) == @model.get(number) }
+
+fn Pair.compare(self) {
+  expect @table.size == @model.entries.size
+  for entry in @model.entries { expect @table.get(entry.number) == entry.contact }
+
+  // The model lays its contacts out from nothing, so this also shows that history leaves no trace.
+  distances = @model.distances()
+  for slot, mark in @table.marks {
+    if slot < distances.size and distances[slot] is some(distance) {
+      expect mark == distance + 1
+      expect slot - home_of(@table.numbers[slot], @table.capacity) == distance
+    } else {
+      expect mark == 0
+    }
+  }
+}
+
+test "a contact is found by its number, and can be replaced or changed in place" {
+  var table = Table(10)
+  expect table.insert(7, contact_at(1)) is none
+  expect table.get(7) == contact_at(1) and table.get(8) is none
+  expect table.insert(7, contact_at(2)) == contact_at(1)
+  if edit table.get(7) is some(contact) { contact.east_cm += 1 }
+  expect table.get(7) == contact_at(3) and table.size == 1
+}
+
+test "no number is reserved for empty slots" {
+  number = each(ContactNumber(0), ContactNumber.max_value())
+  var table = Table(each(1, 100))
+  expect table.get(number) is none
+  expect table.insert(number, contact_at(1)) is none
+  expect table.get(number) == contact_at(1)
+}
+
+test "an entry that's closer to home is displaced, and a failed search stops at it" {
+  first = numbers_at(3, 10, 3)
+  second = numbers_at(4, 10, 1)
+  var pair = Pair(10)
+  pair.fill([first[0], second[0], first[1]])
+  expect pair.table.numbers[3..6] == [first[0], first[1], second[0]]
+  expect pair.table.marks[3..7] == [1, 2, 2, 0]
+  expect pair.table.search(first[2], 3) == Probe { slot: 5, is_found: false }
+}
+
+test "a full table refuses a new number, but not one that it has" {
+  var pair = Pair(3)
+  pair.fill([1, 2, 3])
+  expect pair.insert(4) == :full
+  expect pair.insert(2) is none
+  pair.compare()
+}
+
+test "the 256th contact with one home is refused, even at the end of the table" {
+  home = each(0, 299)
+  crowd = numbers_at(home, 300, 256)
+  var pair = Pair(300)
+  pair.fill(crowd[..255])
+  expect pair.insert(crowd[255]) == :distance_overflow
+  expect pair.insert(crowd[254]) is none
+  pair.look_up(crowd[255])
+  pair.compare()
+}
+
+test "an insertion is refused if it would push another entry too far" {
+  neighbours = numbers_at(9, 300, 2)
+  var pair = Pair(300)
+  pair.fill(numbers_at(10, 300, 255))
+  pair.fill(neighbours[..1])
+  expect pair.insert(neighbours[1]) == :distance_overflow
+
+  // The entry that's furthest from home is no obstacle to one that goes after it.
+  pair.fill(numbers_at(11, 300, 1))
+  pair.compare()
+}
+
+test "a table that's both full and crowded says that it's full" {
+  crowd = numbers_at(0, 255, 256)
+  var pair = Pair(255)
+  pair.fill(crowd[..255])
+  expect pair.insert(crowd[255]) == :full
+}
+
+type SmallCapacity = Int where 1 <= it <= 12
+type FewNumbers = u32 where it < 16
+type Step = insert(FewNumbers) | look_up(ContactNumber)
+
+test "a small table agrees with a plain list" (capacity: SmallCapacity, steps: List<Step>) {
+  var pair = Pair(capacity)
+  for step in steps {
+    match step {
+      :insert(number) => _ = pair.insert(number)
+      :look_up(number) => pair.look_up(number)
+    }
+
+    pair.compare()
+  }
+}
+
+test "every number has a home in the table" (number: ContactNumber, capacity: Capacity) {
+  expect home_of(number, capacity) < capacity
+}
