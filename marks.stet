@@ -32,3 +32,16 @@ pub fn find_gap(marks: [Mark], start: Size) -> Size? {
 pub fn shift_forward(edit marks: [Mark], start: Size, gap: Size) {
   for slot in reverse start..gap { marks[slot + 1] = marks[slot] + 1 }
 }
+
+// Drops the mark at start, and moves the following ones a slot closer to home, up to the first
+// that's empty or at home already. Returns the slot that this leaves empty.
+pub fn shift_back(edit marks: [Mark], start: Size) -> Size {
+  var slot = start
+  while is_at_least(marks[slot + 1], 1) {
+    marks[slot] = marks[slot + 1] - 1
+    slot += 1
+  }
+
+  marks[slot] = empty
+  slot
+}

@@ -23,6 +23,11 @@ pub fn Model.insert(edit self, entry: Entry) -> Contact? fails Refusal {
   none
 }
 
+pub fn Model.remove(edit self, number: u32) -> Contact? {
+  position = try @entries.find_where(entry => entry.number == number)
+  @entries.remove(position).contact
+}
+
 // Each slot's distance from home, or none if it's empty, up to the last slot that's occupied.
 pub fn Model.distances(self) -> List<Int?> { layout(@entries.map(entry => entry.home)) }
 

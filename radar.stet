@@ -98,6 +98,22 @@ pub fn Table.insert(edit self, number: ContactNumber, contact: Contact) -> Conta
   none
 }
 
+// Takes a contact out and returns it. The entries after it move back toward their homes, so it
+// leaves no tombstone.
+pub fn Table.remove(edit self, number: ContactNumber) -> Contact? {
+  claim never allocates
+
+  Probe { slot, is_found } = @search(number, home_of(number, @capacity))
+  if not is_found { return none }
+
+  removed = @contacts[slot]
+  gap = marks.shift_back(edit @marks, slot)
+  @numbers.copy_items(slot + 1, slot, gap - slot)
+  @contacts.copy_items(slot + 1, slot, gap - slot)
+  @size -= 1
+  removed
+}
+
 // A search for a missing number stops at the first slot that's empty or whose entry is closer to
 // home, since the number would have displaced that entry.
 fn Table.search(self, number: ContactNumber, home: Size) -> Probe {

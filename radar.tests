@@ -1,3 +1,4 @@
+import random
 import ./model { Entry, Model }
 
 fn contact_at(east_cm: i32) -> Contact {
@@ -43,6 +44,11 @@ fn Pair.insert(edit self, number: ContactNumber) -> Refusal? {
 
 fn Pair.fill(edit self, numbers: [ContactNumber]) {
   for number in numbers { expect @insert(number) is none }
+}
+
+fn Pair.remove(edit self, number: ContactNumber) {
+  expect @table.remove(number) == @model.remove(number)
+  expect @table.get(number) is none
 }
 
 fn Pair.look_up(self, number: ContactNumber) { expect @table.get(number) == @model.get(number) }
@@ -128,20 +134,70 @@ test "a table that's both full and crowded says that it's full" {
   expect pair.insert(crowd[255]) == :full
 }
 
+test "a removal shifts the following entries back, but none that's at home" {
+  crowd = numbers_at(3, 10, 3)
+  settled = numbers_at(6, 10, 1)
+  var pair = Pair(10)
+  pair.fill(crowd + settled)
+  pair.remove(crowd[0])
+  expect pair.table.marks[3..8] == [1, 2, 0, 1, 0]
+  pair.remove(crowd[0])
+  pair.compare()
+}
+
+test "a removal makes room for a contact that was refused" {
+  capacity = each(255, 300)
+  crowd = numbers_at(capacity - 1, capacity, 256)
+  var pair = Pair(capacity)
+  pair.fill(crowd[..255])
+  expect pair.insert(crowd[255]) is not none
+  pair.remove(crowd[each(0, 100, 254)])
+  expect pair.insert(crowd[255]) is none
+  pair.compare()
+}
+
 type SmallCapacity = Int where 1 <= it <= 12
 type FewNumbers = u32 where it < 16
-type Step = insert(FewNumbers) | look_up(ContactNumber)
+type Step = insert(FewNumbers) | remove(FewNumbers) | look_up(ContactNumber)
 
 test "a small table agrees with a plain list" (capacity: SmallCapacity, steps: List<Step>) {
   var pair = Pair(capacity)
   for step in steps {
     match step {
       :insert(number) => _ = pair.insert(number)
+      :remove(number) => pair.remove(number)
       :look_up(number) => pair.look_up(number)
     }
 
     pair.compare()
   }
+}
+
+// Generated steps are too few to make long runs or to overflow a distance. These numbers have their
+// homes in one stretch of the table, which is nearly always over its limit if it's narrow.
+test "a crowded table agrees with a plain list" (seed: u32) {
+  capacity = 320
+  var rng = random.new(seed)
+  width = rng.choice([4, 40, 200, capacity]) else panic("the list isn't empty")
+  first_home = rng.choice([0, capacity - width]) else panic("the list isn't empty")
+
+  var numbers = List<ContactNumber>()
+  while numbers.size < 400 {
+    number = u32.wrap(rng.next())
+    if 0 <= home_of(number, capacity) - first_home < width { numbers.push(number) }
+  }
+
+  var pair = Pair(capacity)
+  for number in numbers[..capacity] { _ = pair.insert(number) }
+  for step in 0..300 {
+    number = numbers[rng.below(numbers.size)]
+    if rng.below(4) == 0 { pair.remove(number) } else { _ = pair.insert(number) }
+    pair.look_up(numbers[rng.below(numbers.size)])
+    if step % 10 == 0 { pair.compare() }
+  }
+
+  for number in numbers { pair.remove(number) }
+  pair.compare()
 }
 
 test "every number has a home in the table" (number: ContactNumber, capacity: Capacity) {
