@@ -13,6 +13,10 @@ pub fn at_distance(distance: Int) -> Mark {
   Mark(distance + 1)
 }
 
+pub fn distance(mark: Mark) -> Int? {
+  if mark == empty { none } else { Int(mark) - 1 }
+}
+
 // Whether the slot has an entry that's at least this far from home.
 pub fn is_at_least(mark: Mark, distance: Int) -> Bool { mark > distance }
 

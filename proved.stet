@@ -7,3 +7,12 @@ pub fn look_up(table: Table, number: ContactNumber) -> Contact? {
 
   table.get(number)
 }
+
+// `each` allocates only if its closure does.
+pub fn count_eastbound(table: Table) -> Int {
+  claim never allocates
+
+  var count = 0
+  table.each((_, contact) => if contact.east_cm_per_s > 0 { count += 1 })
+  count
+}

@@ -13,6 +13,9 @@ pub type Capacity = Int where 1 <= it <= 1 << 32
 // Where a contact is, measured from the radar, and how it's moving.
 pub data Contact { east_cm: i32, north_cm: i32, east_cm_per_s: i16, north_cm_per_s: i16 }
 
+// How many slots a table's entries are from home. Both are 0 if it's empty.
+pub data Distances { mean: F64, greatest: Int }
+
 pub type Refusal =
   | full               // The table holds as many contacts as its capacity.
   | distance_overflow  // Some entry would end up more than 254 slots from its home.
@@ -112,6 +115,29 @@ pub fn Table.remove(edit self, number: ContactNumber) -> Contact? {
   @contacts.copy_items(slot + 1, slot, gap - slot)
   @size -= 1
   removed
+}
+
+// Calls visit with each contact and its number, in no particular order. It stops at the first call
+// that fails.
+pub fn Table.each<E>(self, visit: fn(ContactNumber, Contact) fails E) fails E {
+  for slot, mark in @marks {
+    if mark != marks.empty { visit(@numbers[slot], @contacts[slot]) }
+  }
+}
+
+// Measures how far the entries are from home, by reading every slot's byte.
+pub fn Table.distances(self) -> Distances {
+  claim never allocates
+
+  var total = 0, greatest = 0
+  for mark in @marks {
+    if marks.distance(mark) is some(distance) {
+      total += distance
+      greatest = max(greatest, distance)
+    }
+  }
+
+  Distances { mean: if @size == 0 { 0.0 } else { F64(total) / F64(@size) }, greatest }
 }
 
 // A search for a missing number stops at the first slot that's empty or whose entry is closer to

@@ -57,6 +57,11 @@ fn Pair.compare(self) {
   expect @table.size == @model.entries.size
   for entry in @model.entries { expect @table.get(entry.number) == entry.contact }
 
+  var visited = List<(ContactNumber, Contact)>()
+  @table.each((number, contact) => visited.push((number, contact)))
+  listed = @model.entries.map(entry => (entry.number, entry.contact))
+  expect visited.sorted_by(pair => pair.0) == listed.sorted_by(pair => pair.0)
+
   // The model lays its contacts out from nothing, so this also shows that history leaves no trace.
   distances = @model.distances()
   for slot, mark in @table.marks {
@@ -156,6 +161,26 @@ test "a removal makes room for a contact that was refused" {
   pair.compare()
 }
 
+test "distances are summed up over the occupied slots" {
+  var pair = Pair(10)
+  expect pair.table.distances() == Distances { mean: 0.0, greatest: 0 }
+  pair.fill(numbers_at(2, 10, 3) + numbers_at(9, 10, 2))
+  expect pair.table.distances() == Distances { mean: 0.8, greatest: 2 }
+}
+
+data Stopped {}
+
+test "each stops at its closure's first failure" {
+  var pair = Pair(10), calls = 0
+  pair.fill([1, 2, 3])
+  expect pair.table.each((_, _) => {
+    calls += 1
+    fail Stopped {}
+  }) fails Stopped {}
+
+  expect calls == 1
+}
+
 type SmallCapacity = Int where 1 <= it <= 12
 type FewNumbers = u32 where it < 16
 type Step = insert(FewNumbers) | remove(FewNumbers) | look_up(ContactNumber)
@@ -202,4 +227,12 @@ test "a crowded table agrees with a plain list" (seed: u32) {
 
 test "every number has a home in the table" (number: ContactNumber, capacity: Capacity) {
   expect home_of(number, capacity) < capacity
+}
+
+// With random homes at 90% load, the mean distance is about 4.5.
+test "numbers that go up in even steps are spread like random ones" {
+  step = each(1, 2, 10, 256, 1000, 1024, 4181, 10_946, 28_657, 32_768, 46_368)
+  var table = Table(100_000)
+  for i in 0..90_000 { _ = table.insert(ContactNumber(i * step), contact_at(0)) }
+  expect table.distances().mean < 5.5 and table.distances().greatest < 128
 }
