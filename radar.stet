@@ -34,7 +34,7 @@ Refusal is Shown {
 //
 // Robin Hood's rule keeps the entries in the order of their homes, each as early as it can be. Only
 // the first `capacity` slots are homes. The rest take what spills past the last of them, so that a
-// run of entries never wraps around, and always ends at an empty slot.
+// run of entries never wraps around, and always ends at an empty slot with a whole row after it.
 pub type Table {
   pub readonly capacity: Capacity,
   pub readonly size: Size,
@@ -47,7 +47,10 @@ pub type Table {
     numbers.size == marks.size,
     contacts.size == marks.size
 
-const spare_slots = max_distance + 1
+const spare_slots = max_distance + 1 + marks.row_size
+
+// How many slots a search compares at once. At 90% load, few need more than this.
+const search_width = 16
 
 // Where a search ended: at the number's slot, or at the one that it would be inserted in.
 data Probe { slot: Size, is_found: Bool }
@@ -68,14 +71,15 @@ pub fn Table.new(capacity: Capacity) -> Table {
 
 // Returns the contact itself and not a copy, so "if edit table.get(number) is some(contact)" can
 // change it in place.
-pub fn Table.get(self, number: ContactNumber) -> edit Contact? {
+pub simd fn Table.get(self, number: ContactNumber) -> edit Contact? {
   probe = @search(number, home_of(number, @capacity))
   if probe.is_found { @contacts[probe.slot] } else { none }
 }
 
 // Stores a contact. If its number was already in use, this replaces that contact and returns it,
 // and is never refused.
-pub fn Table.insert(edit self, number: ContactNumber, contact: Contact) -> Contact? fails Refusal {
+pub simd fn Table.insert(edit self, number: ContactNumber, contact: Contact) -> Contact?
+    fails Refusal {
   claim if fails { identical(self, old self) }
   claim never allocates
 
@@ -103,7 +107,7 @@ pub fn Table.insert(edit self, number: ContactNumber, contact: Contact) -> Conta
 
 // Takes a contact out and returns it. The entries after it move back toward their homes, so it
 // leaves no tombstone.
-pub fn Table.remove(edit self, number: ContactNumber) -> Contact? {
+pub simd fn Table.remove(edit self, number: ContactNumber) -> Contact? {
   claim never allocates
 
   Probe { slot, is_found } = @search(number, home_of(number, @capacity))
@@ -142,14 +146,35 @@ pub fn Table.distances(self) -> Distances {
 
 // A search for a missing number stops at the first slot that's empty or whose entry is closer to
 // home, since the number would have displaced that entry.
-fn Table.search(self, number: ContactNumber, home: Size) -> Probe {
-  var slot = home
-  while marks.is_at_least(@marks[slot], slot - home) {
-    if @numbers[slot] == number { return Probe { slot, is_found: true } }
-    slot += 1
+inline fn Table.search(self, number: ContactNumber, home: Size) -> Probe {
+  for first in 0..=max_distance by search_width {
+    start = home + first
+    nearby_marks = @marks[start..][..search_width]
+    nearby_numbers = @numbers[start..][..search_width]
+
+    // Each has a bit for each of these slots.
+    var stops: u32 = 0, matches: u32 = 0
+    for lane in 0..search_width {
+      is_passed = marks.is_at_least(nearby_marks[lane], u8(first) + u8(lane))
+      stops |= if is_passed { 0 } else { u32(1) << lane }
+    }
+
+    for lane in 0..search_width {
+      matches |= if nearby_numbers[lane] == number { u32(1) << lane } else { 0 }
+    }
+
+    // An empty slot may still hold the number of a contact that has moved or gone.
+    matches &= ~stops
+    if matches != 0 {
+      return Probe { slot: start + matches.trailing_zeros(), is_found: true }
+    }
+
+    if stops != 0 {
+      return Probe { slot: start + stops.trailing_zeros(), is_found: false }
+    }
   }
 
-  Probe { slot, is_found: false }
+  panic("no entry is further from home than max_distance")
 }
 
 // Mixes the number twice, since one multiplication crowds numbers that go up in certain steps. The

@@ -161,6 +161,27 @@ test "a removal makes room for a contact that was refused" {
   pair.compare()
 }
 
+// Searches and shifts take a row of slots at a time, so a run has to end at each place in a row.
+test "runs of every length are shifted and searched, up to the last spare slot" {
+  capacity = 260
+  crowd = numbers_at(capacity - 1, capacity, 255)
+  neighbours = numbers_at(capacity - 2, capacity, 2)
+  var pair = Pair(capacity)
+  pair.fill(neighbours[..1])
+  for number in crowd {
+    pair.look_up(number)
+    pair.fill([number])
+    _ = pair.insert(neighbours[1])
+    pair.compare()
+    pair.remove(neighbours[1])
+    pair.remove(crowd[0])
+    pair.compare()
+    pair.fill(crowd[..1])
+  }
+
+  expect pair.table.distances().greatest == 254
+}
+
 test "distances are summed up over the occupied slots" {
   var pair = Pair(10)
   expect pair.table.distances() == Distances { mean: 0.0, greatest: 0 }
