@@ -46,6 +46,7 @@ pub type Table {
     marks.size == capacity + spare_slots,
     numbers.size == marks.size,
     contacts.size == marks.size
+  tested claim @has_true_distances()
 
 const spare_slots = max_distance + 1 + marks.row_size
 
@@ -81,6 +82,8 @@ pub simd fn Table.get(self, number: ContactNumber) -> edit Contact? {
 pub simd fn Table.insert(edit self, number: ContactNumber, contact: Contact) -> Contact?
     fails Refusal {
   claim if fails { identical(self, old self) }
+  claim if fails :full { @size == @capacity }
+  tested claim if succeeds { result == old @get(number) and @get(number) == contact }
   claim never allocates
 
   home = home_of(number, @capacity)
@@ -108,6 +111,8 @@ pub simd fn Table.insert(edit self, number: ContactNumber, contact: Contact) -> 
 // Takes a contact out and returns it. The entries after it move back toward their homes, so it
 // leaves no tombstone.
 pub simd fn Table.remove(edit self, number: ContactNumber) -> Contact? {
+  claim if result is none { identical(self, old self) }
+  tested claim result == old @get(number) and @get(number) is none
   claim never allocates
 
   Probe { slot, is_found } = @search(number, home_of(number, @capacity))
@@ -183,4 +188,10 @@ fn home_of(number: ContactNumber, capacity: Capacity) -> Size {
   mixed = u64(number) *% 0x9e37_79b9_7f4a_7c15
   hash = (mixed ^ (mixed >> 32)) *% 0xd6e8_feb8_6659_fd93
   Size(hash.mul_high(u64(capacity)))
+}
+
+spec fn Table.has_true_distances(self) -> Bool {
+  every slot, mark in @marks {
+    mark == 0 or mark - 1 == slot - home_of(@numbers[slot], @capacity)
+  }
 }
