@@ -1,0 +1,10 @@
+test "a short day has 13 operations a sweep for every ten slots" {
+  outcome = run(Load { capacity: 200, sweeps: 20, number_step: 1 })
+  expect outcome.operations == 20 * 260 and outcome.visits == 2 * 180
+}
+
+test "a load is three numbers, or none for the full day" {
+  expect parse_load([])?.capacity == 100_000
+  expect parse_load([50, 2, 7]) == Load { capacity: 50, sweeps: 2, number_step: 7 }
+  expect parse_load([9, 2, 7]) is none and parse_load([50, none, 7]) is none
+}
