@@ -3,6 +3,8 @@
 
 pub module
 
+import masks
+import ./hashes { Hash }
 import ./marks { Mark, max_distance }
 
 pub type ContactNumber = u32
@@ -29,8 +31,9 @@ Refusal is Shown {
   }
 }
 
-// A slot is the same position in each of the three lists, and its number and contact only mean
-// something while its mark isn't empty.
+// A slot is the same position in each of the lists, and the rest of it only means something while
+// its mark isn't empty. `lows` and `highs` have the halves of its number's hash. A table that's
+// large enough to work out the high half from the home leaves `highs` empty.
 //
 // Robin Hood's rule keeps the entries in the order of their homes, each as early as it can be. Only
 // the first `capacity` slots are homes. The rest take what spills past the last of them, so that a
@@ -39,12 +42,14 @@ pub type Table {
   pub readonly capacity: Capacity,
   pub readonly size: Size,
   marks: List<Mark>,
-  numbers: List<ContactNumber>,
+  lows: List<u16>,
+  highs: List<u16>,
   contacts: List<Contact>,
 }
   where size <= capacity,
     marks.size == capacity + spare_slots,
-    numbers.size == marks.size,
+    lows.size == marks.size,
+    highs.size == if stores_highs(capacity) { marks.size } else { 0 },
     contacts.size == marks.size
   tested claim @has_true_distances()
 
@@ -65,7 +70,8 @@ pub fn Table.new(capacity: Capacity) -> Table {
     capacity,
     size: 0,
     marks: List.filled(slots, marks.empty),
-    numbers: List.filled(slots, ContactNumber(0)),
+    lows: List.filled(slots, u16(0)),
+    highs: List.filled(if stores_highs(capacity) { slots } else { 0 }, u16(0)),
     contacts: List.filled(slots, unused),
   }
 }
@@ -73,7 +79,7 @@ pub fn Table.new(capacity: Capacity) -> Table {
 // Returns the contact itself and not a copy, so "if edit table.get(number) is some(contact)" can
 // change it in place.
 pub simd fn Table.get(self, number: ContactNumber) -> edit Contact? {
-  probe = @search(number, home_of(number, @capacity))
+  probe = @search(hashes.of(number))
   if probe.is_found { @contacts[probe.slot] } else { none }
 }
 
@@ -81,13 +87,14 @@ pub simd fn Table.get(self, number: ContactNumber) -> edit Contact? {
 // and is never refused.
 pub simd fn Table.insert(edit self, number: ContactNumber, contact: Contact) -> Contact?
     fails Refusal {
-  claim if fails { identical(self, old self) }
-  claim if fails :full { @size == @capacity }
+  tested claim if fails { identical(self, old self) }
+  tested claim if fails :full { @size == @capacity }
   tested claim if succeeds { result == old @get(number) and @get(number) == contact }
   claim never allocates
 
-  home = home_of(number, @capacity)
-  Probe { slot, is_found } = @search(number, home)
+  hash = hashes.of(number)
+  home = hashes.home(hash, @capacity)
+  Probe { slot, is_found } = @search(hash)
   if is_found { return replace(edit @contacts[slot], contact) }
 
   // Every reason to refuse is ruled out before anything moves.
@@ -98,11 +105,16 @@ pub simd fn Table.insert(edit self, number: ContactNumber, contact: Contact) -> 
   // The search stopped at the first entry that's closer to home than this one would be. That entry
   // and the rest of its run are displaced by one slot.
   marks.shift_forward(edit @marks, slot, gap)
-  @numbers.copy_items(slot, slot + 1, gap - slot)
+  @lows.copy_items(slot, slot + 1, gap - slot)
   @contacts.copy_items(slot, slot + 1, gap - slot)
 
   @marks[slot] = marks.at_distance(slot - home)
-  @numbers[slot] = number
+  @lows[slot] = hashes.low_half(hash)
+  if stores_highs(@capacity) {
+    @highs.copy_items(slot, slot + 1, gap - slot)
+    @highs[slot] = hashes.high_half(hash)
+  }
+
   @contacts[slot] = contact
   @size += 1
   none
@@ -111,16 +123,17 @@ pub simd fn Table.insert(edit self, number: ContactNumber, contact: Contact) -> 
 // Takes a contact out and returns it. The entries after it move back toward their homes, so it
 // leaves no tombstone.
 pub simd fn Table.remove(edit self, number: ContactNumber) -> Contact? {
-  claim if result is none { identical(self, old self) }
+  tested claim if result is none { identical(self, old self) }
   tested claim result == old @get(number) and @get(number) is none
   claim never allocates
 
-  Probe { slot, is_found } = @search(number, home_of(number, @capacity))
+  Probe { slot, is_found } = @search(hashes.of(number))
   if not is_found { return none }
 
   removed = @contacts[slot]
   gap = marks.shift_back(edit @marks, slot)
-  @numbers.copy_items(slot + 1, slot, gap - slot)
+  @lows.copy_items(slot + 1, slot, gap - slot)
+  if stores_highs(@capacity) { @highs.copy_items(slot + 1, slot, gap - slot) }
   @contacts.copy_items(slot + 1, slot, gap - slot)
   @size -= 1
   removed
@@ -130,7 +143,7 @@ pub simd fn Table.remove(edit self, number: ContactNumber) -> Contact? {
 // that fails.
 pub fn Table.each<E>(self, visit: fn(ContactNumber, Contact) fails E) fails E {
   for slot, mark in @marks {
-    if mark != marks.empty { visit(@numbers[slot], @contacts[slot]) }
+    if mark != marks.empty { visit(@number_at(slot), @contacts[slot]) }
   }
 }
 
@@ -151,25 +164,18 @@ pub fn Table.distances(self) -> Distances {
 
 // A search for a missing number stops at the first slot that's empty or whose entry is closer to
 // home, since the number would have displaced that entry.
-inline fn Table.search(self, number: ContactNumber, home: Size) -> Probe {
+inline fn Table.search(self, hash: Hash) -> Probe {
+  home = hashes.home(hash, @capacity)
   for first in 0..=max_distance by search_width {
     start = home + first
-    nearby_marks = @marks[start..][..search_width]
-    nearby_numbers = @numbers[start..][..search_width]
+    nearby = @marks[start..][..search_width]
 
     // Each has a bit for each of these slots.
-    var stops: u32 = 0, matches: u32 = 0
-    for lane in 0..search_width {
-      is_passed = marks.is_at_least(nearby_marks[lane], u8(first) + u8(lane))
-      stops |= if is_passed { 0 } else { u32(1) << lane }
-    }
+    stops = masks.bitmask_x16(lane => not marks.is_at_least(nearby[lane], u8(first) + u8(lane)))
+    var matches = masks.bitmask_x16(lane => nearby[lane] -% 1 == u8(first) + u8(lane))
+    matches &= ~stops & lanes_with(@lows, start, hashes.low_half(hash))
+    if stores_highs(@capacity) { matches &= lanes_with(@highs, start, hashes.high_half(hash)) }
 
-    for lane in 0..search_width {
-      matches |= if nearby_numbers[lane] == number { u32(1) << lane } else { 0 }
-    }
-
-    // An empty slot may still hold the number of a contact that has moved or gone.
-    matches &= ~stops
     if matches != 0 {
       return Probe { slot: start + matches.trailing_zeros(), is_found: true }
     }
@@ -182,16 +188,26 @@ inline fn Table.search(self, number: ContactNumber, home: Size) -> Probe {
   panic("no entry is further from home than max_distance")
 }
 
-// Mixes the number twice, since one multiplication crowds numbers that go up in certain steps. The
-// high half of the last product scales it to any capacity without a division.
-fn home_of(number: ContactNumber, capacity: Capacity) -> Size {
-  mixed = u64(number) *% 0x9e37_79b9_7f4a_7c15
-  hash = (mixed ^ (mixed >> 32)) *% 0xd6e8_feb8_6659_fd93
-  Size(hash.mul_high(u64(capacity)))
+inline fn lanes_with(halves: [u16], start: Size, half: u16) -> u16 {
+  nearby = halves[start..][..search_width]
+  masks.bitmask_x16(lane => nearby[lane] == half)
+}
+
+fn stores_highs(capacity: Capacity) -> Bool { capacity < hashes.homes_for_half }
+
+// The number of the entry in a slot that's occupied.
+fn Table.number_at(self, slot: Size) -> ContactNumber {
+  hashes.number_of(
+    if stores_highs(@capacity) {
+      hashes.from_halves(@highs[slot], @lows[slot])
+    } else {
+      hashes.from_home(slot - (@marks[slot] - 1), @capacity, @lows[slot])
+    }
+  )
 }
 
 spec fn Table.has_true_distances(self) -> Bool {
   every slot, mark in @marks {
-    mark == 0 or mark - 1 == slot - home_of(@numbers[slot], @capacity)
+    mark == 0 or mark - 1 == slot - hashes.home(hashes.of(@number_at(slot)), @capacity)
   }
 }

@@ -1,18 +1,20 @@
 import random
+import ./hashes { Hash }
 import ./model { Entry, Model }
 
 fn contact_at(east_cm: i32) -> Contact {
   Contact { east_cm, north_cm: 7, east_cm_per_s: -3, north_cm_per_s: 5 }
 }
 
-// The first few numbers that have this home.
-fn numbers_at(home: Int, capacity: Capacity, count: Int) -> List<ContactNumber> {
-  var found = List<ContactNumber>(), number: ContactNumber = 0
-  while found.size < count {
-    if home_of(number, capacity) == home { found.push(number) }
-    number += 1
-  }
+fn home_of(number: ContactNumber, capacity: Capacity) -> Size {
+  hashes.home(hashes.of(number), capacity)
+}
 
+// A few numbers that have this home.
+fn numbers_at(home: Int, capacity: Capacity, count: Int) -> List<ContactNumber> {
+  first = (home << 32).ceil_div(capacity)
+  found = List.filled_by(count, i => hashes.number_of(Hash(first + i)))
+  expect found.all(number => home_of(number, capacity) == home)
   found
 }
 
@@ -67,7 +69,7 @@ fn Pair.compare(self) {
   for slot, mark in @table.marks {
     if slot < distances.size and distances[slot] is some(distance) {
       expect mark == distance + 1
-      expect slot - home_of(@table.numbers[slot], @table.capacity) == distance
+      expect slot - home_of(@table.number_at(slot), @table.capacity) == distance
     } else {
       expect mark == 0
     }
@@ -85,7 +87,7 @@ test "a contact is found by its number, and can be replaced or changed in place"
 
 test "no number is reserved for empty slots" {
   number = each(ContactNumber(0), ContactNumber.max_value())
-  var table = Table(each(1, 100))
+  var table = Table(each(1, 100, 100_000))
   expect table.get(number) is none
   expect table.insert(number, contact_at(1)) is none
   expect table.get(number) == contact_at(1)
@@ -96,9 +98,9 @@ test "an entry that's closer to home is displaced, and a failed search stops at 
   second = numbers_at(4, 10, 1)
   var pair = Pair(10)
   pair.fill([first[0], second[0], first[1]])
-  expect pair.table.numbers[3..6] == [first[0], first[1], second[0]]
+  expect [3, 4, 5].map(slot => pair.table.number_at(slot)) == [first[0], first[1], second[0]]
   expect pair.table.marks[3..7] == [1, 2, 2, 0]
-  expect pair.table.search(first[2], 3) == Probe { slot: 5, is_found: false }
+  expect pair.table.search(hashes.of(first[2])) == Probe { slot: 5, is_found: false }
 }
 
 test "a full table refuses a new number, but not one that it has" {
@@ -182,6 +184,38 @@ test "runs of every length are shifted and searched, up to the last spare slot" 
   expect pair.table.distances().greatest == 254
 }
 
+// These are the smallest tables that store half of a hash, and the largest that stores all of it.
+test "hashes that share a half aren't mixed up" {
+  capacity = each(hashes.homes_for_half - 1, hashes.homes_for_half, hashes.homes_for_half + 1)
+  var numbers = List<ContactNumber>()
+  for high in [u16(0), 1, 2, 3, 0xfffe, 0xffff] {
+    for low in [u16(0), 1, 0xffff] {
+      numbers.push(hashes.number_of(hashes.from_halves(high, low)))
+    }
+  }
+
+  var pair = Pair(capacity)
+  for number in numbers {
+    pair.look_up(number)
+    pair.fill([number])
+  }
+
+  pair.compare()
+  for number in numbers {
+    pair.remove(number)
+    for other in numbers { pair.look_up(other) }
+  }
+}
+
+test "a small table tells apart hashes that share a home and a low half" {
+  numbers = List.filled_by(40, high => hashes.number_of(hashes.from_halves(u16(high), 7)))
+  var pair = Pair(100)
+  pair.fill(numbers[1..])
+  pair.look_up(numbers[0])
+  pair.remove(numbers[1])
+  pair.compare()
+}
+
 test "distances are summed up over the occupied slots" {
   var pair = Pair(10)
   expect pair.table.distances() == Distances { mean: 0.0, greatest: 0 }
@@ -221,29 +255,42 @@ test "a small table agrees with a plain list" (capacity: SmallCapacity, steps: L
 
 // Generated steps are too few to make long runs or to overflow a distance. These numbers have their
 // homes in one stretch of the table, which is nearly always over its limit if it's narrow.
+fn compare_when_crowded(edit rng: random.Rng, capacity: Capacity, first_home: Int, width: Int) {
+  var numbers = List<ContactNumber>()
+  while numbers.size < 400 {
+    hash = rng.between((first_home << 32) / capacity, ((first_home + width) << 32) / capacity - 1)
+    number = hashes.number_of(Hash(hash))
+    if 0 <= home_of(number, capacity) - first_home < width { numbers.push(number) }
+  }
+
+  var pair = Pair(capacity)
+  for number in numbers[..320] { _ = pair.insert(number) }
+  for step in 0..300 {
+    number = numbers[rng.below(numbers.size)]
+    if rng.below(4) == 0 { pair.remove(number) } else { _ = pair.insert(number) }
+    pair.look_up(numbers[rng.below(numbers.size)])
+
+    // Comparing reads every slot, so a large table is compared less often.
+    if step % (if capacity < 1_000 { 10 } else { 150 }) == 0 { pair.compare() }
+  }
+
+  for number in numbers { pair.remove(number) }
+  pair.compare()
+}
+
 test "a crowded table agrees with a plain list" (seed: u32) {
   capacity = 320
   var rng = random.new(seed)
   width = rng.choice([4, 40, 200, capacity]) else panic("the list isn't empty")
   first_home = rng.choice([0, capacity - width]) else panic("the list isn't empty")
+  compare_when_crowded(edit rng, capacity, first_home, width)
+}
 
-  var numbers = List<ContactNumber>()
-  while numbers.size < 400 {
-    number = u32.wrap(rng.next())
-    if 0 <= home_of(number, capacity) - first_home < width { numbers.push(number) }
-  }
-
-  var pair = Pair(capacity)
-  for number in numbers[..capacity] { _ = pair.insert(number) }
-  for step in 0..300 {
-    number = numbers[rng.below(numbers.size)]
-    if rng.below(4) == 0 { pair.remove(number) } else { _ = pair.insert(number) }
-    pair.look_up(numbers[rng.below(numbers.size)])
-    if step % 10 == 0 { pair.compare() }
-  }
-
-  for number in numbers { pair.remove(number) }
-  pair.compare()
+test "a crowded table that stores half of each hash agrees with a plain list" (seed: u32) {
+  var rng = random.new(seed)
+  width = rng.choice([4, 40, 200, 320]) else panic("the list isn't empty")
+  capacity = rng.between(hashes.homes_for_half, 70_000)
+  compare_when_crowded(edit rng, capacity, rng.below(100), width)
 }
 
 test "every number has a home in the table" (number: ContactNumber, capacity: Capacity) {

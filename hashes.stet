@@ -1,0 +1,54 @@
+// A number's hash, and the home that it picks.
+//
+// No two numbers have the same hash, so a table stores hashes in place of numbers. An entry's home
+// gives away the top of its hash, and a large table only has to store the low half.
+
+pub type Hash = u32
+
+// With this many homes, the hashes that share one all differ in their low halves.
+pub const homes_for_half = 1 << 16
+
+const first_factor: u32 = 0x21f0_aaad
+const second_factor: u32 = 0x735a_2d97
+
+// Mixes the number twice, since one multiplication crowds numbers that go up in certain steps.
+pub fn of(number: u32) -> Hash { fold(fold(number) *% first_factor) *% second_factor }
+
+// The number that has this hash.
+pub fn number_of(hash: Hash) -> u32 { fold(fold(hash *% second_inverse) *% first_inverse) }
+
+// Scales the hash to any count of homes, without a division.
+pub fn home(hash: Hash, homes: Int) -> Size {
+  require 1 <= homes <= 1 << 32
+  claim result < homes
+
+  Size((u64(hash) * u64(homes)) >> 32)
+}
+
+pub fn low_half(hash: Hash) -> u16 { u16.wrap(hash) }
+
+pub fn high_half(hash: Hash) -> u16 { u16(hash >> 16) }
+
+pub fn from_halves(high: u16, low: u16) -> Hash { (u32(high) << 16) | u32(low) }
+
+// The hash that has this home and this low half.
+pub fn from_home(home: Size, homes: Int, low: u16) -> Hash {
+  require homes_for_half <= homes <= 1 << 32, home < homes
+
+  first = Hash((u64(home) << 32).ceil_div(u64(homes)))
+  first + u32(low -% low_half(first))
+}
+
+// Folding twice gives the same bits back.
+fn fold(bits: u32) -> u32 { bits ^ (bits >> 16) }
+
+const first_inverse = inverse(first_factor)
+const second_inverse = inverse(second_factor)
+
+// Returns what undoes a wrapping multiplication by an odd number. The number itself is right in its
+// three low bits, and each of Newton's steps doubles that.
+fn inverse(odd: u32) -> u32 {
+  var guess = odd
+  for _ in 0..4 { guess = guess *% (2 -% odd *% guess) }
+  guess
+}
