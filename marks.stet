@@ -5,6 +5,8 @@
 // end of its run, so the marks have to end with `row_size` empty ones, besides the one that ends
 // the run.
 
+import masks
+
 // 0 if the slot is empty, and otherwise one more than its entry's distance from home.
 pub type Mark = u8
 
@@ -27,6 +29,18 @@ pub fn distance(mark: Mark) -> Int? {
 
 // Whether the slot has an entry that's at least this far from home.
 pub fn is_at_least(mark: Mark, distance: u8) -> Bool { mark > distance }
+
+// Returns the first slot from home on that's empty, or whose entry is closer to its own home than
+// it is to this one. That's where a new entry goes.
+pub inline fn find_closer(marks: [Mark], home: Size) -> Size {
+  for first in 0..=max_distance by row_size {
+    row = row_at(marks, home + first)
+    stops = masks.bitmask_x32(lane => not is_at_least(row[lane], u8(first) + u8(lane)))
+    if stops != 0 { return home + first + stops.trailing_zeros() }
+  }
+
+  panic("no entry is further from home than max_distance")
+}
 
 // Returns the first empty slot at or after start, or none if an entry before that is too far from
 // home to be displaced.

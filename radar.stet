@@ -3,6 +3,7 @@
 
 pub module
 
+import hint
 import masks
 import ./hashes { Hash }
 import ./marks { Mark, max_distance }
@@ -58,9 +59,6 @@ const spare_slots = max_distance + 1 + marks.row_size
 // How many slots a search compares at once. At 90% load, few need more than this.
 const search_width = 16
 
-// Where a search ended: at the number's slot, or at the one that it would be inserted in.
-data Probe { slot: Size, is_found: Bool }
-
 pub fn Table.new(capacity: Capacity) -> Table {
   claim result.capacity == capacity and result.size == 0
 
@@ -79,13 +77,12 @@ pub fn Table.new(capacity: Capacity) -> Table {
 // Returns the contact itself and not a copy, so "if edit table.get(number) is some(contact)" can
 // change it in place.
 pub simd fn Table.get(self, number: ContactNumber) -> edit Contact? {
-  probe = @search(hashes.of(number))
-  if probe.is_found { @contacts[probe.slot] } else { none }
+  if @find(hashes.of(number)) is some(slot) { @contacts[slot] } else { none }
 }
 
 // Stores a contact. If its number was already in use, this replaces that contact and returns it,
 // and is never refused.
-pub simd fn Table.insert(edit self, number: ContactNumber, contact: Contact) -> Contact?
+pub inline fn Table.insert(edit self, number: ContactNumber, contact: Contact) -> Contact?
     fails Refusal {
   tested claim if fails { identical(self, old self) }
   tested claim if fails :full { @size == @capacity }
@@ -93,17 +90,24 @@ pub simd fn Table.insert(edit self, number: ContactNumber, contact: Contact) -> 
   claim never allocates
 
   hash = hashes.of(number)
+  if @find(hash) is some(slot) { return replace(edit @contacts[slot], contact) }
+  @add(hash, contact)
+  none
+}
+
+// Adds a contact whose number isn't in use. It's kept out of line, since insert is inlined.
+simd fn Table.add(edit self, hash: Hash, contact: Contact) fails Refusal {
+  hint.no_inline()
   home = hashes.home(hash, @capacity)
-  Probe { slot, is_found } = @search(hash)
-  if is_found { return replace(edit @contacts[slot], contact) }
+  slot = marks.find_closer(@marks, home)
 
   // Every reason to refuse is ruled out before anything moves.
   if @size == @capacity { fail :full }
   if slot - home > max_distance { fail :distance_overflow }
   gap = marks.find_gap(@marks, slot) else fail :distance_overflow
 
-  // The search stopped at the first entry that's closer to home than this one would be. That entry
-  // and the rest of its run are displaced by one slot.
+  // The first entry that's closer to home than this one would be, and the rest of its run, are
+  // displaced by one slot.
   marks.shift_forward(edit @marks, slot, gap)
   @lows.copy_items(slot, slot + 1, gap - slot)
   @contacts.copy_items(slot, slot + 1, gap - slot)
@@ -117,7 +121,6 @@ pub simd fn Table.insert(edit self, number: ContactNumber, contact: Contact) -> 
 
   @contacts[slot] = contact
   @size += 1
-  none
 }
 
 // Takes a contact out and returns it. The entries after it move back toward their homes, so it
@@ -127,9 +130,7 @@ pub simd fn Table.remove(edit self, number: ContactNumber) -> Contact? {
   tested claim result == old @get(number) and @get(number) is none
   claim never allocates
 
-  Probe { slot, is_found } = @search(hashes.of(number))
-  if not is_found { return none }
-
+  slot = try @find(hashes.of(number))
   removed = @contacts[slot]
   gap = marks.shift_back(edit @marks, slot)
   @lows.copy_items(slot + 1, slot, gap - slot)
@@ -162,30 +163,34 @@ pub fn Table.distances(self) -> Distances {
   Distances { mean: if @size == 0 { 0.0 } else { F64(total) / F64(@size) }, greatest }
 }
 
-// A search for a missing number stops at the first slot that's empty or whose entry is closer to
-// home, since the number would have displaced that entry.
-inline fn Table.search(self, hash: Hash) -> Probe {
+// Returns the slot of the entry that has this hash. It gives up where a slot is empty or its entry
+// is closer to home, since the entry that's wanted would have displaced that one.
+inline fn Table.find(self, hash: Hash) -> Size? {
   home = hashes.home(hash, @capacity)
-  for first in 0..=max_distance by search_width {
-    start = home + first
-    nearby = @marks[start..][..search_width]
+  @contacts.prefetch(home + 1)
+  if @find_in_window(hash, home, 0) is some(slot) { return slot }
+  if not marks.is_at_least(@marks[home + search_width], search_width) { return none }
 
-    // Each has a bit for each of these slots.
-    stops = masks.bitmask_x16(lane => not marks.is_at_least(nearby[lane], u8(first) + u8(lane)))
-    var matches = masks.bitmask_x16(lane => nearby[lane] -% 1 == u8(first) + u8(lane))
-    matches &= ~stops & lanes_with(@lows, start, hashes.low_half(hash))
-    if stores_highs(@capacity) { matches &= lanes_with(@highs, start, hashes.high_half(hash)) }
-
-    if matches != 0 {
-      return Probe { slot: start + matches.trailing_zeros(), is_found: true }
-    }
-
-    if stops != 0 {
-      return Probe { slot: start + stops.trailing_zeros(), is_found: false }
+  // The windows overlap by a slot here, so that the last one ends at max_distance.
+  hint.cold_path()
+  for first in search_width - 1..max_distance by search_width {
+    if @find_in_window(hash, home, first) is some(slot) { return slot }
+    if not marks.is_at_least(@marks[home + first + search_width], u8(first + search_width)) {
+      break
     }
   }
 
-  panic("no entry is further from home than max_distance")
+  none
+}
+
+// Looks among the `search_width` slots that start at this distance from home.
+inline fn Table.find_in_window(self, hash: Hash, home: Size, first: Size) -> Size? {
+  start = home + first
+  nearby = @marks[start..][..search_width]
+  var matches = masks.bitmask_x16(lane => nearby[lane] == marks.at_distance(first) + u8(lane))
+  matches &= lanes_with(@lows, start, hashes.low_half(hash))
+  if stores_highs(@capacity) { matches &= lanes_with(@highs, start, hashes.high_half(hash)) }
+  if matches == 0 { none } else { start + matches.trailing_zeros() }
 }
 
 inline fn lanes_with(halves: [u16], start: Size, half: u16) -> u16 {

@@ -1,5 +1,6 @@
 import random
 import ./hashes { Hash }
+import ./marks
 import ./model { Entry, Model }
 
 fn contact_at(east_cm: i32) -> Contact {
@@ -100,7 +101,7 @@ test "an entry that's closer to home is displaced, and a failed search stops at 
   pair.fill([first[0], second[0], first[1]])
   expect [3, 4, 5].map(slot => pair.table.number_at(slot)) == [first[0], first[1], second[0]]
   expect pair.table.marks[3..7] == [1, 2, 2, 0]
-  expect pair.table.search(hashes.of(first[2])) == Probe { slot: 5, is_found: false }
+  expect marks.find_closer(pair.table.marks, 3) == 5 and pair.table.get(first[2]) is none
 }
 
 test "a full table refuses a new number, but not one that it has" {
@@ -161,6 +162,17 @@ test "a removal makes room for a contact that was refused" {
   pair.remove(crowd[each(0, 100, 254)])
   expect pair.insert(crowd[255]) is none
   pair.compare()
+}
+
+test "a search that runs to the greatest distance doesn't find a contact that has gone" {
+  crowd = numbers_at(5, 300, 256)
+  var pair = Pair(300)
+  pair.fill(crowd[..255])
+
+  // No entry of this home can be in the slot after the crowd, whatever that slot still holds.
+  pair.table.lows[5 + 255] = hashes.low_half(hashes.of(crowd[255]))
+  pair.table.highs[5 + 255] = hashes.high_half(hashes.of(crowd[255]))
+  pair.look_up(crowd[255])
 }
 
 // Searches and shifts take a row of slots at a time, so a run has to end at each place in a row.
