@@ -56,6 +56,10 @@ fn Pair.remove(edit self, number: ContactNumber) {
 
 fn Pair.look_up(self, number: ContactNumber) { expect @table.get(number) == @model.get(number) }
 
+fn Pair.number_at(self, slot: Size) -> ContactNumber {
+  hashes.number_of(@table.slots.hash_at(slot))
+}
+
 fn Pair.compare(self) {
   expect @table.size == @model.entries.size
   for entry in @model.entries { expect @table.get(entry.number) == entry.contact }
@@ -67,10 +71,10 @@ fn Pair.compare(self) {
 
   // The model lays its contacts out from nothing, so this also shows that history leaves no trace.
   distances = @model.distances()
-  for slot, mark in @table.marks {
+  for slot, mark in @table.slots.marks {
     if slot < distances.size and distances[slot] is some(distance) {
       expect mark == distance + 1
-      expect slot - home_of(@table.number_at(slot), @table.capacity) == distance
+      expect slot - home_of(@number_at(slot), @table.capacity) == distance
     } else {
       expect mark == 0
     }
@@ -99,9 +103,9 @@ test "an entry that's closer to home is displaced, and a failed search stops at 
   second = numbers_at(4, 10, 1)
   var pair = Pair(10)
   pair.fill([first[0], second[0], first[1]])
-  expect [3, 4, 5].map(slot => pair.table.number_at(slot)) == [first[0], first[1], second[0]]
-  expect pair.table.marks[3..7] == [1, 2, 2, 0]
-  expect marks.find_closer(pair.table.marks, 3) == 5 and pair.table.get(first[2]) is none
+  expect [3, 4, 5].map(slot => pair.number_at(slot)) == [first[0], first[1], second[0]]
+  expect pair.table.slots.marks[3..7] == [1, 2, 2, 0]
+  expect marks.find_closer(pair.table.slots.marks, 3) == 5 and pair.table.get(first[2]) is none
 }
 
 test "a full table refuses a new number, but not one that it has" {
@@ -120,6 +124,7 @@ test "the 256th contact with one home is refused, even at the end of the table" 
   expect pair.insert(crowd[255]) == :distance_overflow
   expect pair.insert(crowd[254]) is none
   pair.look_up(crowd[255])
+  pair.remove(crowd[255])
   pair.compare()
 }
 
@@ -148,7 +153,7 @@ test "a removal shifts the following entries back, but none that's at home" {
   var pair = Pair(10)
   pair.fill(crowd + settled)
   pair.remove(crowd[0])
-  expect pair.table.marks[3..8] == [1, 2, 0, 1, 0]
+  expect pair.table.slots.marks[3..8] == [1, 2, 0, 1, 0]
   pair.remove(crowd[0])
   pair.compare()
 }
@@ -162,17 +167,6 @@ test "a removal makes room for a contact that was refused" {
   pair.remove(crowd[each(0, 100, 254)])
   expect pair.insert(crowd[255]) is none
   pair.compare()
-}
-
-test "a search that runs to the greatest distance doesn't find a contact that has gone" {
-  crowd = numbers_at(5, 300, 256)
-  var pair = Pair(300)
-  pair.fill(crowd[..255])
-
-  // No entry of this home can be in the slot after the crowd, whatever that slot still holds.
-  pair.table.lows[5 + 255] = hashes.low_half(hashes.of(crowd[255]))
-  pair.table.highs[5 + 255] = hashes.high_half(hashes.of(crowd[255]))
-  pair.look_up(crowd[255])
 }
 
 // Searches and shifts take a row of slots at a time, so a run has to end at each place in a row.

@@ -1,0 +1,136 @@
+// A table's memory, and the searches and shifts over it.
+
+import hint
+import masks
+import ./hashes { Hash }
+import ./marks { Mark, max_distance, window_size }
+import ./rows { Part, row_size }
+
+// A slot is the same position in each of the lists, and the rest of it only means something while
+// its mark isn't empty. `lows` and `highs` have the halves of its hash. With enough homes, the high
+// half can be worked out from the home, and `highs` is left empty.
+pub type Slots<Item: Plain> {
+  pub readonly homes: Int,
+  pub readonly marks: List<Mark>,
+  lows: List<u16>,
+  highs: List<u16>,
+  pub items: List<Item>,
+}
+  where 1 <= homes <= 1 << 32,
+    marks.size == homes + spare_slots,
+    lows.size == marks.size,
+    highs.size == if stores_highs(homes) { marks.size } else { 0 },
+    items.size == marks.size
+
+// The last run ends within `max_distance + 1` slots of the last home. After that there's room for a
+// window of marks, or for the two rows that `rows.move_part` needs.
+const spare_slots = max_distance + 1 + max(window_size, 2 * row_size)
+
+fn stores_highs(homes: Int) -> Bool { homes < hashes.homes_for_half }
+
+pub fn Slots.new(homes: Int, unused: Item) -> Slots<Item> {
+  require 1 <= homes <= 1 << 32
+  claim result.homes == homes
+
+  count = homes + spare_slots
+  Slots {
+    homes,
+    marks: List.filled(count, marks.empty),
+    lows: List.filled(count, u16(0)),
+    highs: List.filled(if stores_highs(homes) { count } else { 0 }, u16(0)),
+    items: List.filled(count, unused),
+  }
+}
+
+// The hash of the entry in a slot that's occupied.
+pub fn Slots.hash_at(self, slot: Size) -> Hash {
+  if stores_highs(@homes) { return hashes.from_halves(@highs[slot], @lows[slot]) }
+  hashes.from_home(slot - (@marks[slot] - 1), @homes, @lows[slot])
+}
+
+pub inline fn Slots.fill(edit self, slot: Size, distance: Int, hash: Hash, item: Item) {
+  @marks[slot] = marks.at_distance(distance)
+  @lows[slot] = hashes.low_half(hash)
+  if stores_highs(@homes) { @highs[slot] = hashes.high_half(hash) }
+  @items[slot] = item
+}
+
+// Returns the slot of the entry that has this hash. It gives up where a slot is empty or its entry
+// is closer to home, since the entry that's wanted would have displaced that one.
+pub inline fn Slots.find(self, hash: Hash) -> Size? {
+  home = hashes.home(hash, @homes)
+
+  // The item is usually in one of the two cache lines near home, so they're fetched meanwhile.
+  @items.prefetch(home + 1)
+  @items.prefetch(home + 6)
+  if @find_in_window(hash, home, 0) is some(slot) { return slot }
+  if not marks.is_at_least(@marks[home + window_size], window_size) { return none }
+
+  // The first two windows overlap by a slot, so that the last one ends at max_distance.
+  hint.cold_path()
+  for first in window_size - 1..max_distance by window_size {
+    if @find_in_window(hash, home, first) is some(slot) { return slot }
+    if not marks.is_at_least(@marks[home + first + window_size], u8(first + window_size)) { break }
+  }
+
+  none
+}
+
+// Looks in the window that starts at this distance from home.
+inline fn Slots.find_in_window(self, hash: Hash, home: Size, first: Size) -> Size? {
+  start = home + first
+  nearby = @marks[start..][..window_size]
+  var matches = masks.bitmask_x32(lane => nearby[lane] == marks.at_distance(first) + u8(lane))
+  matches &= lanes_with(@lows, start, hashes.low_half(hash))
+  if stores_highs(@homes) { matches &= lanes_with(@highs, start, hashes.high_half(hash)) }
+  if matches == 0 { none } else { start + matches.trailing_zeros() }
+}
+
+inline fn lanes_with(halves: [u16], start: Size, half: u16) -> u32 {
+  nearby = halves[start..][..window_size]
+  masks.bitmask_x32(lane => nearby[lane] == half)
+}
+
+// Moves the entries in start..gap one slot further from home, beginning with the last. The caller
+// has to fill start anew.
+pub inline fn Slots.shift_forward(edit self, start: Size, gap: Size) {
+  whole_rows = (gap - start) / row_size
+  last = start + whole_rows * row_size
+  marks.push_part(edit @marks, last, gap - last)
+  @move_part(last, last + 1, gap - last)
+  for row in reverse 0..whole_rows {
+    slot = start + row * row_size
+    marks.push_row(edit @marks, slot)
+    @move_row(slot, slot + 1)
+  }
+}
+
+// Drops the entry at start, and moves the following ones a slot closer to home, up to the first
+// slot that's empty or whose entry is at home already.
+pub inline fn Slots.shift_back(edit self, start: Size) {
+  var slot = start
+  loop {
+    if marks.find_settled(@marks, slot + 1) is some(count) {
+      marks.pull_part(edit @marks, slot, count)
+      @move_part(slot + 1, slot, count)
+      return
+    }
+
+    marks.pull_row(edit @marks, slot)
+    @move_row(slot + 1, slot)
+    slot += row_size
+  }
+}
+
+// This and move_part move all of an entry but its mark.
+inline fn Slots.move_row(edit self, from: Size, to: Size) {
+  rows.move_row(edit @lows, from, to)
+  if stores_highs(@homes) { rows.move_row(edit @highs, from, to) }
+  rows.move_row(edit @items, from, to)
+}
+
+inline fn Slots.move_part(edit self, from: Size, to: Size, count: Part) {
+  rows.move_part(edit @lows, from, to, count)
+  if stores_highs(@homes) { rows.move_part(edit @highs, from, to, count) }
+  rows.move_part(edit @items, from, to, count)
+}
