@@ -31,12 +31,22 @@ pub fn high_half(hash: Hash) -> u16 { u16(hash >> 16) }
 
 pub fn from_halves(high: u16, low: u16) -> Hash { (u32(high) << 16) | u32(low) }
 
-// The hash that has this home and this low half.
-pub fn from_home(home: Size, homes: Int, low: u16) -> Hash {
-  require homes_for_half <= homes <= 1 << 32, home < homes
+// How many hashes there are for each home, rounded down to a multiple of 2^-32.
+pub data Span { whole: u32, fraction: u32 }
 
-  first = Hash((u64(home) << 32).ceil_div(u64(homes)))
-  first + u32(low -% low_half(first))
+pub fn span(homes: Int) -> Span {
+  require homes_for_half <= homes <= 1 << 32
+
+  Span { whole: u32((1 << 32) / homes), fraction: u32((u64((1 << 32) % homes) << 32) / u64(homes)) }
+}
+
+// The hash that has this home and this low half. It counts on from `home * span`, which is the
+// home's first hash or just before it, and less than 2^16 before its last.
+//
+// The sums wrap because a vector computes this for empty slots too. They don't for a real entry.
+pub inline fn from_home(home: u32, span: Span, low: u16) -> Hash {
+  first = home *% span.whole +% u32((u64(home) * u64(span.fraction) + 0xffff_ffff) >> 32)
+  first +% ((u32(low) -% first) & 0xffff)
 }
 
 // Folding twice gives the same bits back.

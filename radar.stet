@@ -99,13 +99,7 @@ pub inline fn Table.remove(edit self, number: ContactNumber) -> Contact? {
 
 // Calls visit with each contact and its number, in no particular order. It stops at the first call
 // that fails.
-pub fn Table.each<E>(self, visit: fn(ContactNumber, Contact) fails E) fails E {
-  for slot, mark in @slots.marks {
-    if mark != marks.empty {
-      visit(hashes.number_of(@slots.hash_at(slot)), @slots.items[slot])
-    }
-  }
-}
+pub fn Table.each<E>(self, visit: fn(ContactNumber, Contact) fails E) fails E { @slots.each(visit) }
 
 // Measures how far the entries are from home, by reading every slot's byte.
 pub fn Table.distances(self) -> Distances {

@@ -213,6 +213,16 @@ test "hashes that share a half aren't mixed up" {
   }
 }
 
+test "a large table visits the contacts in its last spare slots" {
+  capacity = each(65_536, 65_539)
+  var table = Table(capacity), visited = List<(ContactNumber, Contact)>()
+  listed =
+    numbers_at(capacity - 1, capacity, 255).map(number => (number, contact_at(i32.wrap(number))))
+  for (number, contact) in listed { expect table.insert(number, contact) is none }
+  table.each((number, contact) => visited.push((number, contact)))
+  expect visited.sorted_by(pair => pair.0) == listed.sorted_by(pair => pair.0)
+}
+
 test "a small table tells apart hashes that share a home and a low half" {
   numbers = List.filled_by(40, high => hashes.number_of(hashes.from_halves(u16(high), 7)))
   var pair = Pair(100)

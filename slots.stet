@@ -45,7 +45,40 @@ pub fn Slots.new(homes: Int, unused: Item) -> Slots<Item> {
 // The hash of the entry in a slot that's occupied.
 pub fn Slots.hash_at(self, slot: Size) -> Hash {
   if stores_highs(@homes) { return hashes.from_halves(@highs[slot], @lows[slot]) }
-  hashes.from_home(slot - (@marks[slot] - 1), @homes, @lows[slot])
+  hashes.from_home(u32(slot - (@marks[slot] - 1)), hashes.span(@homes), @lows[slot])
+}
+
+// Calls visit with each entry's number and item. It works out a window of numbers at once, and then
+// picks out the occupied slots by a mask.
+pub simd fn Slots.each<Item: Plain, E>(self, visit: fn(u32, Item) fails E) fails E {
+  span = if stores_highs(@homes) { none } else { hashes.span(@homes) }
+  var numbers = [u32(0); window_size]
+  for start in 0..@homes + max_distance by window_size {
+    window = @marks[start..][..window_size]
+    var occupied = masks.bitmask_x32(lane => window[lane] != marks.empty)
+    if occupied == 0 { continue }
+
+    lows = @lows[start..][..window_size]
+    if span is some(known) {
+      for lane in 0..window_size {
+        // This only wraps in an empty slot, or in a spare one on the way back to a home.
+        home = u32.wrap(start) +% u32(lane) +% 1 -% u32(window[lane])
+        numbers[lane] = hashes.number_of(hashes.from_home(home, known, lows[lane]))
+      }
+    } else {
+      highs = @highs[start..][..window_size]
+      for lane in 0..window_size {
+        numbers[lane] = hashes.number_of(hashes.from_halves(highs[lane], lows[lane]))
+      }
+    }
+
+    items = @items[start..][..window_size]
+    while occupied != 0 {
+      lane = occupied.trailing_zeros()
+      occupied &= occupied - 1
+      visit(numbers[lane], items[lane])
+    }
+  }
 }
 
 pub inline fn Slots.fill(edit self, slot: Size, distance: Int, hash: Hash, item: Item) {
