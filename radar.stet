@@ -65,7 +65,7 @@ pub inline fn Table.insert(edit self, number: ContactNumber, contact: Contact) -
 
   // Every reason to refuse is ruled out before anything moves.
   if @size == @capacity { fail :full }
-  home = hashes.home(hash, @capacity)
+  home = hashes.home(hash, @slots.homes)
   slot = marks.find_closer(@slots.marks, home)
   if slot - home > max_distance { fail :distance_overflow }
 

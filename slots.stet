@@ -127,11 +127,12 @@ inline fn lanes_with(halves: [u16], start: Size, half: u16) -> u32 {
 // Moves the entries in start..gap one slot further from home, beginning with the last. The caller
 // has to fill start anew.
 pub inline fn Slots.shift_forward(edit self, start: Size, gap: Size) {
-  whole_rows = (gap - start) / row_size
-  last = start + whole_rows * row_size
-  marks.push_part(edit @marks, last, gap - last)
-  @move_part(last, last + 1, gap - last)
-  for row in reverse 0..whole_rows {
+  require start <= gap < @marks.size - 2 * row_size
+
+  part = (gap - start) % row_size
+  marks.push_part(edit @marks, gap - part, part)
+  @move_part(gap - part, gap - part + 1, part)
+  for row in reverse 0..(gap - start) / row_size {
     slot = start + row * row_size
     marks.push_row(edit @marks, slot)
     @move_row(slot, slot + 1)
