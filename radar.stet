@@ -55,8 +55,8 @@ pub simd fn Table.get(self, number: ContactNumber) -> edit Contact? {
 // and is never refused.
 pub inline fn Table.insert(edit self, number: ContactNumber, contact: Contact) -> Contact?
     fails Refusal {
-  tested claim if fails { identical(self, old self) }
-  tested claim if fails :full { @size == @capacity }
+  claim if fails { identical(self, old self) }
+  claim if fails :full { @size == @capacity }
   tested claim if succeeds { result == old @get(number) and @get(number) == contact }
   claim never allocates
 
@@ -86,7 +86,7 @@ pub inline fn Table.insert(edit self, number: ContactNumber, contact: Contact) -
 // Takes a contact out and returns it. The entries after it move back toward their homes, so it
 // leaves no tombstone.
 pub inline fn Table.remove(edit self, number: ContactNumber) -> Contact? {
-  tested claim if result is none { identical(self, old self) }
+  claim if result is none { identical(self, old self) }
   tested claim result == old @get(number) and @get(number) is none
   claim never allocates
 
