@@ -58,6 +58,7 @@ pub inline fn Table.insert(edit self, number: ContactNumber, contact: Contact) -
   claim if fails { identical(self, old self) }
   claim if fails :full { @size == @capacity }
   tested claim if succeeds { result == old @get(number) and @get(number) == contact }
+  tested claim @has_all_but(number, old self)
   claim never allocates
 
   hash = hashes.of(number)
@@ -88,6 +89,7 @@ pub inline fn Table.insert(edit self, number: ContactNumber, contact: Contact) -
 pub inline fn Table.remove(edit self, number: ContactNumber) -> Contact? {
   claim if result is none { identical(self, old self) }
   tested claim result == old @get(number) and @get(number) is none
+  tested claim @has_all_but(number, old self)
   claim never allocates
 
   slot = try @slots.find(hashes.of(number))
@@ -114,6 +116,17 @@ pub fn Table.distances(self) -> Distances {
   }
 
   Distances { mean: if @size == 0 { 0.0 } else { F64(total) / F64(@size) }, greatest }
+}
+
+// In a large table a wrong distance would change the entry's number too, and so look true to
+// has_true_distances. It shows here, as a contact that's been lost.
+spec fn Table.has_all_but(self, number: ContactNumber, earlier: Table) -> Bool {
+  every slot, mark in earlier.slots.marks {
+    if mark != 0 {
+      other = hashes.number_of(earlier.slots.hash_at(slot))
+      other == number or @get(other) == earlier.slots.items[slot]
+    }
+  }
 }
 
 spec fn Table.has_true_distances(self) -> Bool {
