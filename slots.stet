@@ -1,6 +1,5 @@
 // A table's memory, and the searches and shifts over it.
 
-import hint
 import masks
 import ./hashes { Hash }
 import ./marks { Mark, max_distance, window_size }
@@ -100,7 +99,6 @@ pub inline fn Slots.find(self, hash: Hash) -> Size? {
   if not marks.is_at_least(@marks[home + window_size], window_size) { return none }
 
   // The first two windows overlap by a slot, so that the last one ends at max_distance.
-  hint.cold_path()
   for first in window_size - 1..max_distance by window_size {
     if @find_in_window(hash, home, first) is some(slot) { return slot }
     if not marks.is_at_least(@marks[home + first + window_size], u8(first + window_size)) { break }
