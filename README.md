@@ -22,7 +22,7 @@ fn main() {
 
 | Call | What it does |
 |-|-|
-| `Table(capacity)` | Makes an empty table for 1 to 2^32 contacts. It takes 17 bytes a slot, and about 5 KB more. |
+| `Table(capacity)` | Makes an empty table for 1 to 2^32 contacts. It takes 15 bytes a slot, or 17 if it has fewer than 65,536 slots, and about 5 KB more. |
 | `insert(number, contact)` | Stores a contact under any u32. If the number is in use, it replaces that contact and returns it. A new number is refused with `:full` if there's no room, or with `:distance_overflow` if any entry would end up more than 254 slots from home. |
 | `get(number)` | Returns the contact, which you can change in place, or none. |
 | `remove(number)` | Takes the contact out and returns it, or returns none. |
@@ -30,15 +30,24 @@ fn main() {
 | `distances()` | Returns the mean and the greatest distance from home. |
 | `size`, `capacity` | How many contacts it holds, and how many it has room for. |
 
-Leave about a tenth of the table free. It slows down as it fills, and one of 100,000 slots starts to refuse with `:distance_overflow` at about 99%. Larger ones do so a little earlier. The hash has no secret key, so someone who chooses the contact numbers could cause that refusal at any load.
+Leave about a tenth of the table free. It slows down as it fills, and one of 100,000 slots can refuse with `:distance_overflow` from about 99%. Larger ones do so a little earlier. The hash has no secret key, so someone who chooses the contact numbers could cause that refusal at any load.
 
 ## The demo
     stet build demo/main.stet -o tmp/day && tmp/day
 
 This runs a simulated day on 100,000 slots that are kept 90% full: 6 million arrivals, 6 million departures and 36 million lookups, each checked against a plain list. It takes about 2 seconds on one core of a recent Xeon. Each hour's row shows the mean distance from home, which stays near 4.5 slots.
 
+## The benchmark
+    stet build bench/main.stet -o tmp/bench && tmp/bench
+
+This is a tracking program's day: 1,000 sweeps over 90,000 contacts in 100,000 slots, which is 130 million operations in a random order. The table takes 1.5 MB, and about 3 seconds on the same core when the machine is quiet. Nearly half of that is what the same loop takes on a bare array. `tmp/bench CAPACITY SWEEPS NUMBER_STEP` runs another load.
+
 ## How it works
-Each slot has one byte, which is 0 if it's empty, and otherwise one more than its entry's distance from home. An insertion displaces the entries that are closer to home, a failed search stops at the first such entry, and a removal shifts the following entries back. The bytes, the numbers and the contacts are in three lists, so that a search compares 16 slots at once and a shift updates 32 distances at once. Entries that run past the last home slot go into spare slots, and don't wrap around.
+Each slot has one byte, which is 0 if it's empty, and otherwise one more than its entry's distance from home. An insertion displaces the entries that are closer to home, a failed search stops early, where the entries are closer to home than its own would be, and a removal shifts the following entries back. Entries that run past the last home slot go into spare slots, and don't wrap around.
+
+- **Numbers aren't stored** (hashes.stet). No two have the same hash, and an entry's home gives away the top of it. So a table of 65,536 slots or more keeps just the low 16 bits, and `each` works the number out again.
+- **The bytes, the hashes and the contacts are in separate lists** (slots.stet), so that a search compares 32 slots at once, and a shift moves 16 at once.
+- **`insert` and `remove` are inlined,** which costs a few KB of code for each place that calls them.
 
 ## What's proved
 - A refused insertion leaves the table exactly as it was, and so does a removal that finds nothing.
@@ -46,10 +55,11 @@ Each slot has one byte, which is 0 if it's empty, and otherwise one more than it
 - `insert`, `get`, `remove` and `distances` never allocate. Nor does `each`, which is proved for one closure that doesn't.
 
 ## What's only tested
-These are tested against a plain list (model.tests), on small tables, on crowded ones and on runs of every length.
+These are tested against a plain list (model.tests), on small tables, on crowded ones with either size of slot, and on runs of every length.
 - Every lookup agrees with the list, and `size` is the list's.
+- `each` gives every contact once, with the number that it was stored under.
 - Each stored distance is the entry's true distance from home.
 - An insertion is refused exactly when there's no room or a distance wouldn't fit.
 - After any history, the distances are those of a new table with the same contacts.
 
-test/day.sh runs the built demo, and checks its answers, its distances and its time at full size. The indexes and sums that the compiler couldn't prove safe are checked at run time, as is a capacity's range.
+test/day.sh runs the built demo, and checks its answers, its distances and its time at full size. test/sweeps.sh runs the built benchmark on four loads, and compares its checksums with those from before the table was tuned. The indexes and sums that the compiler couldn't prove safe are checked at run time, as is a capacity's range.
