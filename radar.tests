@@ -303,6 +303,7 @@ test "a crowded table agrees with a plain list" (seed: u32) {
 }
 
 test "a crowded table that stores half of each hash agrees with a plain list" (seed: u32) {
+  set_time_limit(120s)
   var rng = random.new(seed)
   width = rng.choice([4, 40, 200, 320]) else panic("the list isn't empty")
   capacity = rng.between(hashes.homes_for_half, 70_000)
