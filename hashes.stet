@@ -3,6 +3,8 @@
 // No two numbers have the same hash, so a table stores hashes in place of numbers. An entry's home
 // gives away the top of its hash, and a large table only has to store the low half.
 
+part proofs/hashes
+
 pub type Hash = u32
 
 // With this many homes, the hashes that share one all differ in their low halves.

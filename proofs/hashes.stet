@@ -1,0 +1,90 @@
+// Why a table can store a hash, or half of one, in place of a number.
+
+part of hashes
+
+// So no two numbers have the same hash.
+pub proof fn number_comes_back(number: u32) {
+  claim number_of(of(number)) == number
+
+  folded = fold(number)
+  mixed = folded *% first_factor
+  folds_back(number)
+  folds_back(mixed)
+  inverses_undo(folded)
+  inverses_undo(fold(mixed))
+}
+
+pub proof fn hash_comes_back(hash: Hash) {
+  claim of(number_of(hash)) == hash
+
+  folded = hash *% second_inverse
+  mixed = fold(folded) *% first_inverse
+  folds_back(folded)
+  folds_back(mixed)
+  inverses_undo(hash)
+  inverses_undo(fold(folded))
+}
+
+proof fn folds_back(bits: u32) { claim fold(fold(bits)) == bits }
+
+proof fn inverses_undo(bits: u32) {
+  claim (bits *% first_factor) *% first_inverse == bits
+  claim (bits *% first_inverse) *% first_factor == bits
+  claim (bits *% second_factor) *% second_inverse == bits
+  claim (bits *% second_inverse) *% second_factor == bits
+}
+
+pub proof fn comes_back_from_halves(hash: Hash) {
+  claim from_halves(high_half(hash), low_half(hash)) == hash
+}
+
+pub proof fn comes_back_from_home(hash: Hash, homes: Int) {
+  require homes_for_half <= homes <= 1 << 32
+  claim from_home(u32(home(hash, homes)), span(homes), low_half(hash)) == hash
+
+  slot = home(hash, homes)
+  known = span(homes)
+  width = Int(known.whole) * (1 << 32) + Int(known.fraction)
+  span_is_rounded_down(homes)
+  prove slot * (1 << 32) <= Int(hash) * homes < (slot + 1) * (1 << 32)
+  starts_at_or_before(hash, homes, slot, width)
+  starts_within_a_half(hash, homes, slot, width)
+  prove slot * width == slot * Int(known.whole) * (1 << 32) + slot * Int(known.fraction)
+  counts_on(hash, u32(slot), known)
+}
+
+proof fn span_is_rounded_down(homes: Int) {
+  require homes_for_half <= homes <= 1 << 32
+
+  spec width = Int(span(homes).whole) * (1 << 32) + Int(span(homes).fraction)
+  claim width * homes <= 1 << 64, 1 << 64 < width * homes + homes
+}
+
+proof fn starts_at_or_before(hash: Int, homes: Int, slot: Int, width: Int) {
+  require 0 <= slot < homes, width * homes <= 1 << 64, slot * (1 << 32) <= hash * homes
+  claim slot * width <= hash * (1 << 32)
+
+  mul_monotonic(width * homes, 1 << 64, slot)
+  prove (slot * width) * homes <= (hash * (1 << 32)) * homes
+}
+
+proof fn starts_within_a_half(hash: Int, homes: Int, slot: Int, width: Int) {
+  require homes_for_half <= homes <= 1 << 32, 0 <= slot < homes
+  require 1 << 64 < width * homes + homes, hash * homes < (slot + 1) * (1 << 32)
+  claim (hash - (1 << 16)) * (1 << 32) < slot * width
+
+  mul_monotonic(1 << 64, width * homes + homes, slot)
+  mul_monotonic(slot, homes - 1, homes)
+  mul_monotonic(homes, 1 << 32, homes - homes_for_half)
+  prove slot * homes < (1 << 32) + (homes - homes_for_half) * (1 << 48)
+  prove ((hash - (1 << 16)) * (1 << 32)) * homes < (slot * width) * homes
+}
+
+proof fn counts_on(hash: Hash, slot: u32, known: Span) {
+  spec first =
+    Int(slot) * Int(known.whole) + (Int(slot) * Int(known.fraction) + 0xffff_ffff) / (1 << 32)
+
+  require first <= hash < first + (1 << 16)
+
+  claim from_home(slot, known, low_half(hash)) == hash
+}
