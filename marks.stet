@@ -34,20 +34,38 @@ pub fn is_at_least(mark: Mark, distance: u8) -> Bool { mark > distance }
 // Returns the first slot from home on that's empty, or whose entry is closer to its own home than
 // it is to this one. That's where a new entry goes.
 pub inline fn find_closer(marks: [Mark], home: Size) -> Size {
+  require home + max_distance + 1 < marks.size
+  claim home <= result <= home + max_distance + 1 and marks[result] <= result - home
+  claim every slot in home..result { marks[slot] > slot - home }
+
   for first in 0..=max_distance by window_size {
+    invariant every slot in home..home + first { marks[slot] > slot - home }
+
     window = marks[home + first..][..window_size]
     stops = masks.bitmask_x32(lane => not is_at_least(window[lane], u8(first) + u8(lane)))
     if stops != 0 { return home + first + stops.trailing_zeros() }
   }
 
-  panic("no entry is further from home than max_distance")
+  // No entry can be further from home than max_distance.
+  home + max_distance + 1
 }
 
 // Returns the first empty slot at or after start, or none if an entry before that is too far from
 // home to be displaced.
 pub inline fn find_gap(marks: [Mark], start: Size) -> Size? {
+  spec last = marks.size - window_size - 1
+  require start + window_size < marks.size and marks[marks.size - window_size - 1] == empty
+  claim if result is some(gap) {
+    start <= gap <= last and marks[gap] == empty and can_move(marks, start, gap)
+  } else {
+    any stuck in start..last { marks[stuck] == farthest and can_move(marks, start, stuck) }
+  }
+
   var slot = start
   loop {
+    invariant start <= slot <= last and can_move(marks, start, slot)
+    decreases last - slot
+
     window = marks[slot..][..window_size]
     stops = masks.bitmask_x32(lane => (window[lane] == empty) | (window[lane] == farthest))
     if stops != 0 {
@@ -59,8 +77,33 @@ pub inline fn find_gap(marks: [Mark], start: Size) -> Size? {
   }
 }
 
+// Whether each of these slots has an entry that could go one slot further from home.
+pub spec fn can_move(marks: [Mark], start: Int, end: Int) -> Bool {
+  require 0 <= start, end <= marks.size
+
+  every slot in start..end { empty < marks[slot] < farthest }
+}
+
+// The first slot from start on that's empty or whose entry is at home, or else the end.
+pub spec fn first_settled(marks: [Mark], start: Int) -> Int {
+  require 0 <= start <= marks.size
+  claim start <= result <= marks.size and (result == marks.size or marks[result] <= at_home)
+  claim every slot in start..result { marks[slot] > at_home }
+  decreases marks.size - start
+
+  if start == marks.size or marks[start] <= at_home {
+    start
+  } else {
+    first_settled(marks, start + 1)
+  }
+}
+
 // Returns the place in the row at start of the first slot that's empty or whose entry is at home.
 pub inline fn find_settled(marks: [Mark], start: Size) -> Part? {
+  require start + row_size <= marks.size
+  claim every slot in start..start + (result else row_size) { marks[slot] > at_home }
+  claim if result is some(place) { marks[start + place] <= at_home }
+
   row = row_at(marks, start)
   stops = masks.bitmask_x16(lane => row[lane] <= at_home)
   if stops == 0 { none } else { stops.trailing_zeros() }
@@ -71,12 +114,30 @@ pub inline fn find_settled(marks: [Mark], start: Size) -> Part? {
 // The sums here and below wrap because a vector computes every lane, even those that are then
 // dropped. No lane that's kept wraps.
 pub inline fn push_row(edit marks: [Mark], start: Size) {
+  require start + row_size < marks.size
+  claim marks.size == old marks.size
+  claim every slot, mark in marks {
+    mark
+      == if start < slot <= start + row_size {
+        (old marks)[slot - 1] +% 1
+      } else {
+        (old marks)[slot]
+      }
+  }
+
   row = row_at(marks, start)
   edit target = marks[start + 1..][..row_size]
   for lane in 0..row_size { target[lane] = row[lane] +% 1 }
 }
 
 pub inline fn push_part(edit marks: [Mark], start: Size, count: Part) {
+  require start + row_size < marks.size
+  claim marks.size == old marks.size
+  claim every slot, mark in marks {
+    mark
+      == if start < slot <= start + count { (old marks)[slot - 1] +% 1 } else { (old marks)[slot] }
+  }
+
   row = row_at(marks, start)
   kept = row_at(marks, start + 1)
   edit target = marks[start + 1..][..row_size]
@@ -87,6 +148,17 @@ pub inline fn push_part(edit marks: [Mark], start: Size, count: Part) {
 
 // Moves the row after start one slot closer to home.
 pub inline fn pull_row(edit marks: [Mark], start: Size) {
+  require start + row_size < marks.size
+  claim marks.size == old marks.size
+  claim every slot, mark in marks {
+    mark
+      == if start <= slot < start + row_size {
+        (old marks)[slot + 1] -% 1
+      } else {
+        (old marks)[slot]
+      }
+  }
+
   row = row_at(marks, start + 1)
   edit target = marks[start..][..row_size]
   for lane in 0..row_size { target[lane] = row[lane] -% 1 }
@@ -94,6 +166,19 @@ pub inline fn pull_row(edit marks: [Mark], start: Size) {
 
 // This ends a shift, so it empties the slot after those that it fills.
 pub inline fn pull_part(edit marks: [Mark], start: Size, count: Part) {
+  require start + row_size < marks.size
+  claim marks.size == old marks.size
+  claim every slot, mark in marks {
+    mark
+      == if start <= slot < start + count {
+        (old marks)[slot + 1] -% 1
+      } else if slot == start + count {
+        empty
+      } else {
+        (old marks)[slot]
+      }
+  }
+
   row = row_at(marks, start + 1)
   kept = row_at(marks, start)
   edit target = marks[start..][..row_size]

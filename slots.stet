@@ -126,11 +126,14 @@ inline fn lanes_with(halves: [u16], start: Size, half: u16) -> u32 {
 // has to fill start anew.
 pub inline fn Slots.shift_forward(edit self, start: Size, gap: Size) {
   require start <= gap < @marks.size - 2 * row_size
+  claim @homes == old @homes and @has_pushed(old self, start, gap)
 
   part = (gap - start) % row_size
   marks.push_part(edit @marks, gap - part, part)
   @move_part(gap - part, gap - part + 1, part)
   for row in reverse 0..(gap - start) / row_size {
+    invariant @homes == old @homes and @has_pushed(old self, start + row * row_size, gap)
+
     slot = start + row * row_size
     marks.push_row(edit @marks, slot)
     @move_row(slot, slot + 1)
@@ -140,8 +143,18 @@ pub inline fn Slots.shift_forward(edit self, start: Size, gap: Size) {
 // Drops the entry at start, and moves the following ones a slot closer to home, up to the first
 // slot that's empty or whose entry is at home already.
 pub inline fn Slots.shift_back(edit self, start: Size) {
+  spec last = old @marks.size - 2 * row_size - 1
+  spec end = marks.first_settled(old @marks, start + 1) - 1
+  require start + 2 * row_size + 1 < @marks.size
+    and @marks[@marks.size - 2 * row_size - 1] == marks.empty
+  claim @homes == old @homes and @has_pulled(old self, start, end, marks.empty)
+
   var slot = start
   loop {
+    invariant start <= slot <= end < last
+    invariant @homes == old @homes and @has_pulled(old self, start, slot, (old @marks)[slot])
+    decreases end - slot
+
     if marks.find_settled(@marks, slot + 1) is some(count) {
       marks.pull_part(edit @marks, slot, count)
       @move_part(slot + 1, slot, count)
@@ -156,13 +169,58 @@ pub inline fn Slots.shift_back(edit self, start: Size) {
 
 // This and move_part move all of an entry but its mark.
 inline fn Slots.move_row(edit self, from: Size, to: Size) {
+  require from + 2 * row_size <= @marks.size, to + 2 * row_size <= @marks.size
+  claim @homes == old @homes and @marks == old @marks and @has_moved(old self, from, to, row_size)
+
   rows.move_row(edit @lows, from, to)
   if stores_highs(@homes) { rows.move_row(edit @highs, from, to) }
   rows.move_row(edit @items, from, to)
 }
 
 inline fn Slots.move_part(edit self, from: Size, to: Size, count: Part) {
+  require from + 2 * row_size <= @marks.size, to + count + 2 * row_size <= @marks.size
+  claim @homes == old @homes and @marks == old @marks and @has_moved(old self, from, to, count)
+
   rows.move_part(edit @lows, from, to, count)
   if stores_highs(@homes) { rows.move_part(edit @highs, from, to, count) }
   rows.move_part(edit @items, from, to, count)
+}
+
+// Whether the entries that were in start..gap are one slot further on, and no other has changed.
+pub spec fn Slots.has_pushed(self, earlier: Slots<Item>, start: Int, gap: Int) -> Bool {
+  require @homes == earlier.homes, 0 <= start
+
+  @has_moved(earlier, start, start + 1, gap - start) and every slot, mark in @marks {
+    mark == if start < slot <= gap { earlier.marks[slot - 1] +% 1 } else { earlier.marks[slot] }
+  }
+}
+
+// Whether the entries that were after start, up to end, are one slot further back, and no other has
+// changed.
+pub spec fn Slots.has_pulled(self, earlier: Slots<Item>, start: Int, end: Int, left: Mark) -> Bool {
+  require @homes == earlier.homes, 0 <= start, end < @marks.size
+
+  @has_moved(earlier, start + 1, start, end - start) and every slot, mark in @marks {
+    mark
+      == if start <= slot < end {
+        earlier.marks[slot + 1] -% 1
+      } else if slot == end {
+        left
+      } else {
+        earlier.marks[slot]
+      }
+  }
+}
+
+// This leaves out the marks, and the last row, which never has an entry and is used as scratch.
+spec fn Slots.has_moved(self, earlier: Slots<Item>, from: Int, to: Int, count: Int) -> Bool {
+  require @homes == earlier.homes, 0 <= from
+
+  every slot in 0..@marks.size - row_size {
+    source = if to <= slot < to + count { slot - to + from } else { slot }
+    source < @marks.size
+      and @lows[slot] == earlier.lows[source]
+      and (not stores_highs(@homes) or @highs[slot] == earlier.highs[source])
+      and identical(@items[slot], earlier.items[source])
+  }
 }
