@@ -190,3 +190,22 @@ pub inline fn pull_part(edit marks: [Mark], start: Size, count: Part) {
 }
 
 inline fn row_at(marks: [Mark], start: Size) -> [Mark; row_size] { copy marks[start..][..row_size] }
+
+pub spec fn occupied(marks: [Mark]) -> Int { marks.count(mark => mark != empty) }
+
+pub proof fn one_more_occupied(fewer: [Mark], more: [Mark], extra: Int) {
+  require fewer.size == more.size, 0 <= extra
+  require every slot, mark in more {
+    if slot == extra {
+      mark != empty and fewer[slot] == empty
+    } else {
+      (mark == empty) == (fewer[slot] == empty)
+    }
+  }
+
+  claim occupied(more) == occupied(fewer) + Int(extra < more.size)
+
+  if more.size > 0 {
+    one_more_occupied(fewer[..more.size - 1], more[..more.size - 1], extra)
+  }
+}

@@ -3,7 +3,9 @@
 
 pub module
 
-import ./hashes
+part proofs/radar
+
+import ./hashes { Hash }
 import ./marks { max_distance }
 import ./slots { Slots }
 
@@ -36,10 +38,12 @@ Refusal is Shown {
 // run of entries never wraps around, and always ends at an empty slot.
 pub type Table { pub readonly capacity: Capacity, pub readonly size: Size, slots: Slots<Contact> }
   where size <= capacity, slots.homes == capacity
-  tested claim @has_true_distances()
+  claim @slots.is_valid()
+  claim @size == marks.occupied(@slots.marks)
 
 pub fn Table.new(capacity: Capacity) -> Table {
   claim result.capacity == capacity and result.size == 0
+  claim every number: ContactNumber { result.get(number) is none }
 
   unused = Contact { east_cm: 0, north_cm: 0, east_cm_per_s: 0, north_cm_per_s: 0 }
   Table { capacity, size: 0, slots: Slots(capacity, unused) }
@@ -56,13 +60,22 @@ pub simd fn Table.get(self, number: ContactNumber) -> edit Contact? {
 pub inline fn Table.insert(edit self, number: ContactNumber, contact: Contact) -> Contact?
     fails Refusal {
   claim if fails { identical(self, old self) }
-  claim if fails :full { @size == @capacity }
-  tested claim if succeeds { result == old @get(number) and @get(number) == contact }
-  tested claim @has_all_but(number, old self)
+  claim (fails :full) == (old @get(number) is none and old @size == @capacity)
+  claim if succeeds { result == old @get(number) and @get(number) == contact }
+  claim if succeeds {
+    @size == old @size + if result is none { 1 } else { 0 }
+  }
+
+  claim every other: ContactNumber { other == number or @get(other) == (old self).get(other) }
   claim never allocates
 
   hash = hashes.of(number)
-  if @slots.find(hash) is some(slot) { return replace(edit @slots.items[slot], contact) }
+  if @slots.find(hash) is some(slot) {
+    replaced = replace(edit @slots.items[slot], contact)
+    proof @slots.after_edit(old @slots)
+    proof @keeps_others(old self, number)
+    return replaced
+  }
 
   // Every reason to refuse is ruled out before anything moves.
   if @size == @capacity { fail :full }
@@ -79,8 +92,11 @@ pub inline fn Table.insert(edit self, number: ContactNumber, contact: Contact) -
   // The first entry that's closer to home than this one would be, and the rest of its run, are
   // displaced by one slot.
   @slots.shift_forward(slot, gap)
+  spec pushed = @slots
   @slots.fill(slot, slot - home, hash, contact)
   @size += 1
+  proof @slots.after_insertion(old @slots, pushed, slot, gap, hash, contact)
+  proof @keeps_others(old self, number)
   none
 }
 
@@ -88,14 +104,17 @@ pub inline fn Table.insert(edit self, number: ContactNumber, contact: Contact) -
 // leaves no tombstone.
 pub inline fn Table.remove(edit self, number: ContactNumber) -> Contact? {
   claim if result is none { identical(self, old self) }
-  tested claim result == old @get(number) and @get(number) is none
-  tested claim @has_all_but(number, old self)
+  claim result == old @get(number) and @get(number) is none
+  claim @size == old @size - if result is none { 0 } else { 1 }
+  claim every other: ContactNumber { other == number or @get(other) == (old self).get(other) }
   claim never allocates
 
   slot = try @slots.find(hashes.of(number))
   removed = @slots.items[slot]
   @slots.shift_back(slot)
+  proof @slots.after_removal(old @slots, slot, hashes.of(number))
   @size -= 1
+  proof @keeps_others(old self, number)
   removed
 }
 
@@ -116,21 +135,4 @@ pub fn Table.distances(self) -> Distances {
   }
 
   Distances { mean: if @size == 0 { 0.0 } else { F64(total) / F64(@size) }, greatest }
-}
-
-// In a large table a wrong distance would change the entry's number too, and so look true to
-// has_true_distances. It shows here, as a contact that's been lost.
-spec fn Table.has_all_but(self, number: ContactNumber, earlier: Table) -> Bool {
-  every slot, mark in earlier.slots.marks {
-    if mark != 0 {
-      other = hashes.number_of(earlier.slots.hash_at(slot))
-      other == number or @get(other) == earlier.slots.items[slot]
-    }
-  }
-}
-
-spec fn Table.has_true_distances(self) -> Bool {
-  every slot, mark in @slots.marks {
-    mark == 0 or mark - 1 == slot - hashes.home(@slots.hash_at(slot), @capacity)
-  }
 }

@@ -19,6 +19,15 @@ fn numbers_at(home: Int, capacity: Capacity, count: Int) -> List<ContactNumber> 
   found
 }
 
+// A table has no `==`, since part of it only exists in proofs. This compares all the rest.
+fn is_same(a: Table, b: Table) -> Bool {
+  (a.capacity, a.size, a.slots.homes) == (b.capacity, b.size, b.slots.homes)
+    and a.slots.marks == b.slots.marks
+    and a.slots.lows == b.slots.lows
+    and a.slots.highs == b.slots.highs
+    and a.slots.items == b.slots.items
+}
+
 // A table and a plain list that take the same steps, and have to give the same answers.
 type Pair { table: Table, model: Model, inserts: i32 = 0 }
 
@@ -34,7 +43,7 @@ fn Pair.insert(edit self, number: ContactNumber) -> Refusal? {
   replaced = @model.insert(entry) catch expected {
     before = copy @table
     _ = @table.insert(number, contact) catch refusal {
-      expect refusal == expected and @table == before
+      expect refusal == expected and is_same(@table, before)
       return refusal
     }
 

@@ -1,5 +1,7 @@
 // A table's memory, and the searches and shifts over it.
 
+part slot_rules, proofs/slots
+
 import masks
 import ./hashes { Hash }
 import ./marks { Mark, max_distance, window_size }
@@ -11,15 +13,19 @@ import ./rows { Part, row_size }
 pub type Slots<Item: Plain> {
   pub readonly homes: Int,
   pub readonly marks: List<Mark>,
-  lows: List<u16>,
-  highs: List<u16>,
+  pub readonly lows: List<u16>,
+  pub readonly highs: List<u16>,
   pub items: List<Item>,
+  // The whole hash that each entry was stored with. Claims judge the marks and the halves by this,
+  // since a hash that's worked out from a mark would agree with that mark even if it was wrong.
+  pub readonly keys: ProofOnly<List<Hash>>,
 }
   where 1 <= homes <= 1 << 32,
     marks.size == homes + spare_slots,
     lows.size == marks.size,
     highs.size == if stores_highs(homes) { marks.size } else { 0 },
     items.size == marks.size
+  claim @keys.size == @marks.size
 
 // The last run ends within `max_distance + 1` slots of the last home. After that there's room for a
 // window of marks, or for the two rows that `rows.move_part` needs.
@@ -30,6 +36,7 @@ fn stores_highs(homes: Int) -> Bool { homes < hashes.homes_for_half }
 pub fn Slots.new(homes: Int, unused: Item) -> Slots<Item> {
   require 1 <= homes <= 1 << 32
   claim result.homes == homes
+  claim every mark in result.marks { mark == marks.empty }
 
   count = homes + spare_slots
   Slots {
@@ -38,6 +45,7 @@ pub fn Slots.new(homes: Int, unused: Item) -> Slots<Item> {
     lows: List.filled(count, u16(0)),
     highs: List.filled(if stores_highs(homes) { count } else { 0 }, u16(0)),
     items: List.filled(count, unused),
+    keys: proof_only(range_list(0, count).map(_ => Hash(0))),
   }
 }
 
@@ -81,16 +89,26 @@ pub simd fn Slots.each<Item: Plain, E>(self, visit: fn(u32, Item) fails E) fails
 }
 
 pub inline fn Slots.fill(edit self, slot: Size, distance: Int, hash: Hash, item: Item) {
+  require slot < @marks.size, 0 <= distance <= max_distance
+  claim @homes == old @homes and @has_filled(old self, slot, hash, item)
+  claim @marks[slot] == distance + 1
+
   @marks[slot] = marks.at_distance(distance)
   @lows[slot] = hashes.low_half(hash)
   if stores_highs(@homes) { @highs[slot] = hashes.high_half(hash) }
   @items[slot] = item
+  @keys = proof_only(@keys.with_item_at(slot, hash))
 }
 
 // Returns the slot of the entry that has this hash. It gives up where a slot is empty or its entry
 // is closer to home, since the entry that's wanted would have displaced that one.
 pub inline fn Slots.find(self, hash: Hash) -> Size? {
+  claim if result is some(slot) { slot < @homes + max_distance }
+  claim if @is_valid() { result == @slot_of(hash) }
+
   home = hashes.home(hash, @homes)
+
+  proof if @is_valid() { @matches_are_exact(hash) }
 
   // The item is usually in one of the two cache lines near home, so they're fetched meanwhile.
   @items.prefetch(home + 1)
@@ -100,6 +118,8 @@ pub inline fn Slots.find(self, hash: Hash) -> Size? {
 
   // The first two windows overlap by a slot, so that the last one ends at max_distance.
   for first in window_size - 1..max_distance by window_size {
+    invariant every slot in home..home + first { not @matches(slot, hash, home) }
+
     if @find_in_window(hash, home, first) is some(slot) { return slot }
     if not marks.is_at_least(@marks[home + first + window_size], u8(first + window_size)) { break }
   }
@@ -109,6 +129,14 @@ pub inline fn Slots.find(self, hash: Hash) -> Size? {
 
 // Looks in the window that starts at this distance from home.
 inline fn Slots.find_in_window(self, hash: Hash, home: Size, first: Size) -> Size? {
+  require home < @homes, first + window_size <= max_distance + 1
+  claim if result is some(slot) { home + first <= slot < home + first + window_size }
+  claim if result is some(slot) {
+    @matches(slot, hash, home)
+  } else {
+    every slot in home + first..home + first + window_size { not @matches(slot, hash, home) }
+  }
+
   start = home + first
   nearby = @marks[start..][..window_size]
   var matches = masks.bitmask_x32(lane => nearby[lane] == marks.at_distance(first) + u8(lane))
@@ -175,6 +203,7 @@ inline fn Slots.move_row(edit self, from: Size, to: Size) {
   rows.move_row(edit @lows, from, to)
   if stores_highs(@homes) { rows.move_row(edit @highs, from, to) }
   rows.move_row(edit @items, from, to)
+  @keys = proof_only(moved(@keys, from, to, row_size))
 }
 
 inline fn Slots.move_part(edit self, from: Size, to: Size, count: Part) {
@@ -184,43 +213,5 @@ inline fn Slots.move_part(edit self, from: Size, to: Size, count: Part) {
   rows.move_part(edit @lows, from, to, count)
   if stores_highs(@homes) { rows.move_part(edit @highs, from, to, count) }
   rows.move_part(edit @items, from, to, count)
-}
-
-// Whether the entries that were in start..gap are one slot further on, and no other has changed.
-pub spec fn Slots.has_pushed(self, earlier: Slots<Item>, start: Int, gap: Int) -> Bool {
-  require @homes == earlier.homes, 0 <= start
-
-  @has_moved(earlier, start, start + 1, gap - start) and every slot, mark in @marks {
-    mark == if start < slot <= gap { earlier.marks[slot - 1] +% 1 } else { earlier.marks[slot] }
-  }
-}
-
-// Whether the entries that were after start, up to end, are one slot further back, and no other has
-// changed.
-pub spec fn Slots.has_pulled(self, earlier: Slots<Item>, start: Int, end: Int, left: Mark) -> Bool {
-  require @homes == earlier.homes, 0 <= start, end < @marks.size
-
-  @has_moved(earlier, start + 1, start, end - start) and every slot, mark in @marks {
-    mark
-      == if start <= slot < end {
-        earlier.marks[slot + 1] -% 1
-      } else if slot == end {
-        left
-      } else {
-        earlier.marks[slot]
-      }
-  }
-}
-
-// This leaves out the marks, and the last row, which never has an entry and is used as scratch.
-spec fn Slots.has_moved(self, earlier: Slots<Item>, from: Int, to: Int, count: Int) -> Bool {
-  require @homes == earlier.homes, 0 <= from
-
-  every slot in 0..@marks.size - row_size {
-    source = if to <= slot < to + count { slot - to + from } else { slot }
-    source < @marks.size
-      and @lows[slot] == earlier.lows[source]
-      and (not stores_highs(@homes) or @highs[slot] == earlier.highs[source])
-      and identical(@items[slot], earlier.items[source])
-  }
+  @keys = proof_only(moved(@keys, from, to, count))
 }

@@ -53,6 +53,21 @@ pub proof fn comes_back_from_home(hash: Hash, homes: Int) {
   counts_on(hash, u32(slot), known)
 }
 
+// What a slot stores, with its home, tells its hash from every other.
+pub proof fn are_told_apart(a: Hash, b: Hash, homes: Int) {
+  require 1 <= homes <= 1 << 32, home(a, homes) == home(b, homes), low_half(a) == low_half(b)
+  require homes >= homes_for_half or high_half(a) == high_half(b)
+  claim a == b
+
+  if homes >= homes_for_half {
+    comes_back_from_home(a, homes)
+    comes_back_from_home(b, homes)
+  } else {
+    comes_back_from_halves(a)
+    comes_back_from_halves(b)
+  }
+}
+
 proof fn span_is_rounded_down(homes: Int) {
   require homes_for_half <= homes <= 1 << 32
 

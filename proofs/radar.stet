@@ -1,0 +1,21 @@
+// Turns what's proved about hashes and slots into facts about numbers and lookups.
+
+part of radar
+
+proof fn Table.looks_up(self, number: ContactNumber) {
+  claim @get(number) == @slots.item_for(hashes.of(number))
+}
+
+proof fn Table.keeps_others(self, before: Table, number: ContactNumber) {
+  require every hash: Hash {
+    hash == hashes.of(number) or @slots.item_for(hash) == before.slots.item_for(hash)
+  }
+
+  claim @get(number) == @slots.item_for(hashes.of(number))
+  claim every other: ContactNumber { other == number or @get(other) == before.get(other) } by {
+    hashes.number_comes_back(number)
+    hashes.number_comes_back(other)
+    @looks_up(other)
+    before.looks_up(other)
+  }
+}

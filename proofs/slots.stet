@@ -1,0 +1,125 @@
+// Why a search is exact, and why an insertion or a removal keeps the slots valid.
+
+part of slots
+
+proof fn Slots.matches_are_exact(self, hash: Hash) {
+  require @is_valid()
+
+  spec home = hashes.home(hash, @homes)
+  claim every slot in home..@marks.size {
+    if @matches(slot, hash, home) { @holds(slot, hash) }
+  } by {
+    hashes.are_told_apart(@keys[slot], hash, @homes)
+  }
+}
+
+proof fn Slots.finds_at(self, slot: Int, hash: Hash) {
+  require @has_no_doubles(), @holds(slot, hash)
+  claim @slot_of(hash) == slot
+}
+
+pub proof fn Slots.after_insertion(
+  self,
+  before: Slots<Item>,
+  pushed: Slots<Item>,
+  slot: Int,
+  gap: Int,
+  hash: Hash,
+  item: Item,
+) {
+  spec home = hashes.home(hash, @homes)
+
+  require before.homes == @homes, pushed.homes == @homes
+  require before.is_valid(), before.slot_of(hash) is none
+  require home <= slot <= gap < @marks.size - row_size, before.marks[slot] <= slot - home
+  require every passed in home..slot { before.marks[passed] > passed - home }
+  require before.marks[gap] == marks.empty, marks.can_move(before.marks, slot, gap)
+  require pushed.has_pushed(before, slot, gap)
+  require @has_filled(pushed, slot, hash, item), @marks[slot] == slot - home + 1
+
+  claim @is_valid()
+  claim marks.occupied(@marks) == marks.occupied(before.marks) + 1
+  claim identical(@item_for(hash), some(item))
+  claim every other: Hash {
+    other == hash or identical(@item_for(other), before.item_for(other))
+  }
+
+  prove every at in 0..@marks.size {
+    if at != slot {
+      @marks[at] == if slot < at <= gap { before.marks[at - 1] + 1 } else { before.marks[at] }
+    }
+  }
+
+  prove every at in 0..@marks.size {
+    if at != slot and @marks[at] != marks.empty {
+      @has_entry_of(before, if slot < at <= gap { at - 1 } else { at }, at)
+    }
+  }
+
+  prove @has_true_distances()
+  prove @has_true_halves()
+  prove @is_in_order()
+  prove @has_no_doubles()
+  marks.one_more_occupied(before.marks, @marks, gap)
+  @finds_at(slot, hash)
+  prove every other: Hash {
+    other == hash or identical(@item_for(other), before.item_for(other))
+  } by {
+    if before.slot_of(other) is some(at) {
+      @finds_at(if slot <= at < gap { at + 1 } else { at }, other)
+    }
+  }
+}
+
+pub proof fn Slots.after_removal(self, before: Slots<Item>, slot: Int, hash: Hash) {
+  require before.homes == @homes, before.is_valid(), before.holds(slot, hash)
+
+  spec end = marks.first_settled(before.marks, slot + 1) - 1
+
+  require @has_pulled(before, slot, end, marks.empty)
+
+  claim @is_valid()
+  claim marks.occupied(@marks) == marks.occupied(before.marks) - 1
+  claim @slot_of(hash) is none
+  claim every other: Hash {
+    other == hash or identical(@item_for(other), before.item_for(other))
+  }
+
+  prove every at in 0..@marks.size {
+    @marks[at]
+      == if slot <= at < end {
+        before.marks[at + 1] - 1
+      } else if at == end {
+        0
+      } else {
+        before.marks[at]
+      }
+  }
+
+  prove every at in 0..@marks.size {
+    if @marks[at] != marks.empty {
+      @has_entry_of(before, if slot <= at < end { at + 1 } else { at }, at)
+    }
+  }
+
+  prove @has_true_distances()
+  prove @has_true_halves()
+  prove @is_in_order()
+  prove @has_no_doubles()
+  marks.one_more_occupied(@marks, before.marks, end)
+  prove every other: Hash {
+    other == hash or identical(@item_for(other), before.item_for(other))
+  } by {
+    if before.slot_of(other) is some(at) and other != hash {
+      @finds_at(if slot < at <= end { at - 1 } else { at }, other)
+    }
+  }
+}
+
+// Changing the items in place moves no entry.
+pub proof fn Slots.after_edit(self, before: Slots<Item>) {
+  require before.is_valid(), @homes == before.homes, @marks == before.marks, @keys == before.keys
+  require @lows == before.lows, @highs == before.highs
+  claim @is_valid()
+  claim every hash: Hash { @slot_of(hash) == before.slot_of(hash) }
+}

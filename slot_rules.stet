@@ -1,0 +1,148 @@
+// The terms that the claims about slots are written in. None of this is compiled.
+
+part of slots
+
+// What's true of the slots between one call of a table and the next.
+pub spec fn Slots.is_valid(self) -> Bool {
+  @has_true_distances() and @has_true_halves() and @is_in_order() and @has_no_doubles()
+}
+
+spec fn Slots.has_true_distances(self) -> Bool {
+  every slot, mark in @marks { mark == marks.empty or mark - 1 == slot - @home_at(slot) }
+}
+
+spec fn Slots.has_true_halves(self) -> Bool {
+  every slot, mark in @marks { mark == marks.empty or @has_halves_of(slot, @keys[slot]) }
+}
+
+// Robin Hood's rule: an entry never lies past an empty slot, or past an entry with a later home.
+spec fn Slots.is_in_order(self) -> Bool {
+  every later in 0..@marks.size {
+    every slot in 0..later { @marks[later] - @marks[slot] <= later - slot }
+  }
+}
+
+spec fn Slots.has_no_doubles(self) -> Bool {
+  every later in 0..@marks.size {
+    every slot in 0..later {
+      @marks[later] == marks.empty or not @holds(slot, @keys[later])
+    }
+  }
+}
+
+// The home of the hash that this slot's entry was stored with.
+pub spec fn Slots.home_at(self, slot: Int) -> Int {
+  require 0 <= slot < @marks.size
+
+  hashes.home(@keys[slot], @homes)
+}
+
+pub spec fn Slots.holds(self, slot: Int, hash: Hash) -> Bool {
+  0 <= slot < @marks.size and @marks[slot] != marks.empty and @keys[slot] == hash
+}
+
+// Where a search of every slot would find this hash.
+pub spec fn Slots.slot_of(self, hash: Hash) -> Int? {
+  opaque
+
+  claim if result is some(slot) {
+    @holds(slot, hash)
+  } else {
+    every slot in 0..@marks.size { not @holds(slot, hash) }
+  }
+
+  for slot in 0..@marks.size {
+    invariant every earlier in 0..slot { not @holds(earlier, hash) }
+
+    if @holds(slot, hash) { return slot }
+  }
+
+  none
+}
+
+pub spec fn Slots.item_for(self, hash: Hash) -> Item? {
+  if @slot_of(hash) is some(slot) { @items[slot] } else { none }
+}
+
+// Whether this is what a search from this home looks for.
+spec fn Slots.matches(self, slot: Int, hash: Hash, home: Int) -> Bool {
+  require 0 <= slot < @marks.size
+
+  @marks[slot] == slot - home + 1 and @has_halves_of(slot, hash)
+}
+
+spec fn Slots.has_halves_of(self, slot: Int, hash: Hash) -> Bool {
+  require 0 <= slot < @marks.size
+
+  @lows[slot] == hashes.low_half(hash)
+    and (not stores_highs(@homes) or @highs[slot] == hashes.high_half(hash))
+}
+
+// Whether the entries that were in start..gap are one slot further on, and no other has changed.
+pub spec fn Slots.has_pushed(self, earlier: Slots<Item>, start: Int, gap: Int) -> Bool {
+  require @homes == earlier.homes, 0 <= start
+
+  @has_moved(earlier, start, start + 1, gap - start) and every slot, mark in @marks {
+    mark == if start < slot <= gap { earlier.marks[slot - 1] +% 1 } else { earlier.marks[slot] }
+  }
+}
+
+// Whether the entries that were after start, up to end, are one slot further back, and no other has
+// changed. `left` is the mark that's left at end.
+pub spec fn Slots.has_pulled(self, earlier: Slots<Item>, start: Int, end: Int, left: Mark) -> Bool {
+  require @homes == earlier.homes, 0 <= start, end < @marks.size
+
+  @has_moved(earlier, start + 1, start, end - start) and every slot, mark in @marks {
+    mark
+      == if start <= slot < end {
+        earlier.marks[slot + 1] -% 1
+      } else if slot == end {
+        left
+      } else {
+        earlier.marks[slot]
+      }
+  }
+}
+
+// Whether this slot has a new entry, and no other has changed.
+pub spec fn Slots.has_filled(
+  self,
+  earlier: Slots<Item>,
+  filled: Int,
+  hash: Hash,
+  item: Item,
+) -> Bool {
+  require @homes == earlier.homes, 0 <= filled < @marks.size
+
+  @holds(filled, hash)
+    and @has_halves_of(filled, hash)
+    and identical(@items[filled], item)
+    and every slot in 0..@marks.size {
+      slot == filled or (@marks[slot] == earlier.marks[slot] and @has_entry_of(earlier, slot, slot))
+    }
+}
+
+// This leaves out the marks, and the last row, which never has an entry and is used as scratch.
+spec fn Slots.has_moved(self, earlier: Slots<Item>, from: Int, to: Int, count: Int) -> Bool {
+  require @homes == earlier.homes, 0 <= from
+
+  every slot in 0..@marks.size - row_size {
+    @has_entry_of(earlier, if to <= slot < to + count { slot - to + from } else { slot }, slot)
+  }
+}
+
+spec fn Slots.has_entry_of(self, earlier: Slots<Item>, from: Int, to: Int) -> Bool {
+  require @homes == earlier.homes, 0 <= from, 0 <= to < @marks.size
+
+  from < @marks.size
+    and @keys[to] == earlier.keys[from]
+    and @lows[to] == earlier.lows[from]
+    and (not stores_highs(@homes) or @highs[to] == earlier.highs[from])
+    and identical(@items[to], earlier.items[from])
+}
+
+spec fn moved(keys: [Hash], from: Int, to: Int, count: Int) -> [Hash] {
+  require 0 <= from, 0 <= to, 0 <= count, from + count <= keys.size, to + count <= keys.size
+
+  keys[..to] + keys[from..from + count] + keys[to + count..]
+}
