@@ -61,6 +61,10 @@ pub inline fn Table.insert(edit self, number: ContactNumber, contact: Contact) -
     fails Refusal {
   claim if fails { identical(self, old self) }
   claim (fails :full) == (old @get(number) is none and old @size == @capacity)
+  claim (fails :distance_overflow)
+    == (old @get(number) is none
+      and old @size < @capacity
+      and (old @slots).is_crowded_around(hashes.home(hashes.of(number), @capacity)))
   claim if succeeds { result == old @get(number) and @get(number) == contact }
   claim if succeeds {
     @size == old @size + if result is none { 1 } else { 0 }
@@ -81,6 +85,7 @@ pub inline fn Table.insert(edit self, number: ContactNumber, contact: Contact) -
   if @size == @capacity { fail :full }
   home = hashes.home(hash, @slots.homes)
   slot = marks.find_closer(@slots.marks, home)
+  proof @slots.crowded_if_stuck(home, slot)
   if slot - home > max_distance { fail :distance_overflow }
 
   // Looking from home finds the same gap, and needn't wait for the slot. But it also stops at
@@ -88,6 +93,8 @@ pub inline fn Table.insert(edit self, number: ContactNumber, contact: Contact) -
   gap = marks.find_gap(@slots.marks, home)
     else marks.find_gap(@slots.marks, slot)
     else fail :distance_overflow
+
+  proof @slots.not_crowded_if_free(home, slot, gap)
 
   // The first entry that's closer to home than this one would be, and the rest of its run, are
   // displaced by one slot.

@@ -64,6 +64,25 @@ pub spec fn Slots.item_for(self, hash: Hash) -> Item? {
   if @slot_of(hash) is some(slot) { @items[slot] } else { none }
 }
 
+// Whether one more entry with this home couldn't fit, however the entries were arranged. That's so
+// if the home is in a stretch of homes whose entries already take every slot that's within their
+// reach.
+pub spec fn Slots.is_crowded_around(self, home: Int) -> Bool {
+  opaque
+
+  any first in 0..=home {
+    any last in home..@homes { @fills_its_reach(first, last) }
+  }
+}
+
+spec fn Slots.fills_its_reach(self, first: Int, last: Int) -> Bool {
+  require 0 <= first, last < @homes
+
+  every slot in first..=last + max_distance {
+    @marks[slot] != marks.empty and first <= @home_at(slot) <= last
+  }
+}
+
 // Whether this is what a search from this home looks for.
 spec fn Slots.matches(self, slot: Int, hash: Hash, home: Int) -> Bool {
   require 0 <= slot < @marks.size

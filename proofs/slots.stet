@@ -123,3 +123,53 @@ pub proof fn Slots.after_edit(self, before: Slots<Item>) {
   claim @is_valid()
   claim every hash: Hash { @slot_of(hash) == before.slot_of(hash) }
 }
+
+// `slot` is where an entry with this home would go.
+pub proof fn Slots.crowded_if_stuck(self, home: Int, slot: Int) {
+  require @is_valid(), 0 <= home < @homes, home <= slot <= home + max_distance + 1
+  require @marks[slot] <= slot - home, every passed in home..slot { @marks[passed] > passed - home }
+  claim if slot - home > max_distance { @is_crowded_around(home) } by {
+    @crowded_up_to(home, home + max_distance)
+  }
+
+  claim every stuck in slot..@marks.size {
+    if @marks[stuck] == max_distance + 1 and marks.can_move(@marks, slot, stuck) {
+      @is_crowded_around(home)
+    }
+  } by {
+    @crowded_up_to(home, stuck)
+  }
+}
+
+// The stretch goes from the start of the run to the home of the entry that can't move.
+proof fn Slots.crowded_up_to(self, home: Int, stuck: Int) {
+  require @is_valid(), 0 <= home, home + max_distance <= stuck < @marks.size
+  require @marks[stuck] == max_distance + 1,
+    every slot in home..stuck { @marks[slot] != marks.empty }
+  claim @is_crowded_around(home)
+
+  first = @run_start(home)
+  prove @fills_its_reach(first, stuck - max_distance)
+  unfold @is_crowded_around(home)
+}
+
+// The nearest entry that's at home, at or before this slot.
+spec fn Slots.run_start(self, slot: Int) -> Int {
+  require @is_valid(), 0 <= slot < @marks.size, @marks[slot] != marks.empty
+  claim 0 <= result <= slot and @marks[result] == 1
+  claim every at in result..=slot { @marks[at] != marks.empty }
+
+  if @marks[slot] == 1 { slot } else { @run_start(slot - 1) }
+}
+
+pub proof fn Slots.not_crowded_if_free(self, home: Int, slot: Int, gap: Int) {
+  require @is_valid(), 0 <= home <= slot <= gap < @marks.size, slot - home <= max_distance
+  require @marks[slot] <= slot - home, @marks[gap] == marks.empty, marks.can_move(@marks, slot, gap)
+  claim not @is_crowded_around(home)
+
+  prove every first in 0..=home {
+    every last in home..@homes { not @fills_its_reach(first, last) }
+  }
+
+  unfold @is_crowded_around(home)
+}
