@@ -3,6 +3,7 @@
 import ./radar { Contact, Refusal }
 
 pub data Entry { number: u32, home: Int, contact: Contact }
+pub data Placement { slot: Int, distance: Int }
 pub data Model { capacity: Int, entries: List<Entry> = [] }
 
 pub fn Model.get(self, number: u32) -> Contact? {
@@ -18,7 +19,7 @@ pub fn Model.insert(edit self, entry: Entry) -> Contact? fails Refusal {
 
   // A byte has 256 values, and one of them stands for an empty slot.
   homes = @entries.map(other => other.home) + [entry.home]
-  if layout(homes).any(distance => (distance else 0) >= 255) { fail :distance_overflow }
+  if layout(homes).any(placement => placement.distance >= 255) { fail :distance_overflow }
   @entries.push(entry)
   none
 }
@@ -28,17 +29,17 @@ pub fn Model.remove(edit self, number: u32) -> Contact? {
   @entries.remove(position).contact
 }
 
-// Each slot's distance from home, or none if it's empty, up to the last slot that's occupied.
-pub fn Model.distances(self) -> List<Int?> { layout(@entries.map(entry => entry.home)) }
+pub fn Model.placements(self) -> List<Placement> { layout(@entries.map(entry => entry.home)) }
 
 // In the order of their homes, entries take the first free slot at or after home. No other
 // arrangement has a smaller greatest distance.
-fn layout(homes: [Int]) -> List<Int?> {
-  var slots = List<Int?>()
+fn layout(homes: [Int]) -> List<Placement> {
+  var placements = List<Placement>(), first_free = 0
   for home in homes.sorted() {
-    while slots.size < home { slots.push(none) }
-    slots.push(slots.size - home)
+    slot = max(home, first_free)
+    placements.push(Placement { slot, distance: slot - home })
+    first_free = slot + 1
   }
 
-  slots
+  placements
 }

@@ -1,7 +1,7 @@
 import random
 import ./hashes { Hash }
 import ./marks
-import ./model { Entry, Model }
+import ./model { Entry, Model, Placement }
 
 fn contact_at(east_cm: i32) -> Contact {
   Contact { east_cm, north_cm: 7, east_cm_per_s: -3, north_cm_per_s: 5 }
@@ -79,15 +79,13 @@ fn Pair.compare(self) {
   expect visited.sorted_by(pair => pair.0) == listed.sorted_by(pair => pair.0)
 
   // The model lays its contacts out from nothing, so this also shows that history leaves no trace.
-  distances = @model.distances()
-  for slot, mark in @table.slots.marks {
-    if slot < distances.size and distances[slot] is some(distance) {
-      expect mark == distance + 1
-      expect slot - home_of(@number_at(slot), @table.capacity) == distance
-    } else {
-      expect mark == 0
-    }
+  var expected_marks = List.filled(@table.slots.marks.size, u8(0))
+  for Placement { slot, distance } in @model.placements() {
+    expected_marks[slot] = u8(distance + 1)
+    expect slot - home_of(@number_at(slot), @table.capacity) == distance
   }
+
+  expect @table.slots.marks == expected_marks
 }
 
 test "a contact is found by its number, and can be replaced or changed in place" {
@@ -126,9 +124,9 @@ test "a full table refuses a new number, but not one that it has" {
 }
 
 test "the 256th contact with one home is refused, even at the end of the table" {
-  home = each(0, 299)
-  crowd = numbers_at(home, 300, 256)
-  var pair = Pair(300)
+  capacity = each(300, 100_000)
+  crowd = numbers_at(each(0, capacity - 1), capacity, 256)
+  var pair = Pair(capacity)
   pair.fill(crowd[..255])
   expect pair.insert(crowd[255]) == :distance_overflow
   expect pair.insert(crowd[254]) is none
@@ -168,7 +166,7 @@ test "a removal shifts the following entries back, but none that's at home" {
 }
 
 test "a removal makes room for a contact that was refused" {
-  capacity = each(255, 300)
+  capacity = each(255, 300, 100_000)
   crowd = numbers_at(capacity - 1, capacity, 256)
   var pair = Pair(capacity)
   pair.fill(crowd[..255])
@@ -180,7 +178,8 @@ test "a removal makes room for a contact that was refused" {
 
 // Searches and shifts take a row of slots at a time, so a run has to end at each place in a row.
 test "runs of every length are shifted and searched, up to the last spare slot" {
-  capacity = 260
+  set_time_limit(120s)
+  capacity = each(260, hashes.homes_for_half + 3)
   crowd = numbers_at(capacity - 1, capacity, 255)
   neighbours = numbers_at(capacity - 2, capacity, 2)
   var pair = Pair(capacity)
@@ -296,7 +295,7 @@ fn compare_when_crowded(edit rng: random.Rng, capacity: Capacity, first_home: In
     pair.look_up(numbers[rng.below(numbers.size)])
 
     // Comparing reads every slot, so a large table is compared less often.
-    if step % (if capacity < 1_000 { 10 } else { 150 }) == 0 { pair.compare() }
+    if step % (if capacity < 1_000 { 10 } else { 100 }) == 0 { pair.compare() }
   }
 
   for number in numbers { pair.remove(number) }
@@ -317,6 +316,15 @@ test "a crowded table that stores half of each hash agrees with a plain list" (s
   width = rng.choice([4, 40, 200, 320]) else panic("the list isn't empty")
   capacity = rng.between(hashes.homes_for_half, 70_000)
   compare_when_crowded(edit rng, capacity, rng.below(100), width)
+}
+
+// The longest runs end next to the row that the shifts borrow.
+test "a large table that's crowded into its spare slots agrees with a plain list" (seed: u32) {
+  set_time_limit(120s)
+  var rng = random.new(seed)
+  width = rng.choice([1, 4, 40, 200]) else panic("the list isn't empty")
+  capacity = rng.between(hashes.homes_for_half, 100_000)
+  compare_when_crowded(edit rng, capacity, capacity - width, width)
 }
 
 test "every number has a home in the table" (number: ContactNumber, capacity: Capacity) {
