@@ -127,7 +127,17 @@ pub inline fn Table.remove(edit self, number: ContactNumber) -> Contact? {
 
 // Calls visit with each contact and its number, in no particular order. It stops at the first call
 // that fails.
-pub fn Table.each<E>(self, visit: fn(ContactNumber, Contact) fails E) fails E { @slots.each(visit) }
+pub fn Table.each<E>(self, visit: fn(ContactNumber, Contact) fails E) fails E {
+  // Each number in the table is visited once, with its own contact, and no other number is.
+  claim before slots.call_visit<Contact>(number, contact, _) { @get(number) == contact }
+  claim if succeeds {
+    every number: ContactNumber {
+      slots.call_visit(number: number).calls.size == Int(@get(number) is not none)
+    }
+  }
+
+  @slots.each(visit)
+}
 
 // Measures how far the entries are from home, by reading every slot's byte.
 pub fn Table.distances(self) -> Distances {

@@ -58,32 +58,95 @@ pub fn Slots.hash_at(self, slot: Size) -> Hash {
 // Calls visit with each entry's number and item. It works out a window of numbers at once, and then
 // picks out the occupied slots by a mask.
 pub simd fn Slots.each<Item: Plain, E>(self, visit: fn(u32, Item) fails E) fails E {
-  span = if stores_highs(@homes) { none } else { hashes.span(@homes) }
+  claim before call_visit<Item>(number, item, _) {
+    if @is_valid() { identical(@item_for(hashes.of(number)), some(item)) }
+  }
+
+  claim if succeeds and @is_valid() { @has_visited_up_to(@marks.size) }
+
+  span = @span()
   var numbers = [u32(0); window_size]
   for start in 0..@homes + max_distance by window_size {
+    invariant if @is_valid() { @has_visited_up_to(start) }
+
     window = @marks[start..][..window_size]
     var occupied = masks.bitmask_x32(lane => window[lane] != marks.empty)
     if occupied == 0 { continue }
 
-    lows = @lows[start..][..window_size]
-    if span is some(known) {
-      for lane in 0..window_size {
-        // This only wraps in an empty slot, or in a spare one on the way back to a home.
-        home = u32.wrap(start) +% u32(lane) +% 1 -% u32(window[lane])
-        numbers[lane] = hashes.number_of(hashes.from_home(home, known, lows[lane]))
-      }
-    } else {
-      highs = @highs[start..][..window_size]
-      for lane in 0..window_size {
-        numbers[lane] = hashes.number_of(hashes.from_halves(highs[lane], lows[lane]))
-      }
-    }
-
+    @work_out_numbers(start, span, edit numbers)
     items = @items[start..][..window_size]
+    spec var done = 0
     while occupied != 0 {
+      invariant 0 <= done <= window_size
+      invariant every lane in 0..window_size {
+        has_bit32(occupied, lane) == (lane >= done and @marks[start + lane] != marks.empty)
+      }
+
+      invariant if @is_valid() { @has_visited_up_to(start + done) }
+
       lane = occupied.trailing_zeros()
+      spec left = occupied
+      proof drops_lowest_bit(left)
       occupied &= occupied - 1
-      visit(numbers[lane], items[lane])
+      prove every skipped in start + done..start + lane { @marks[skipped] == marks.empty } by {
+        prove not has_bit32(left, skipped - start)
+      }
+
+      proof if @is_valid() { @is_next_number(start + done, start + lane, numbers[lane]) }
+      call_visit(numbers[lane], items[lane], visit)
+      spec done = lane + 1
+    }
+  }
+}
+
+// A claim can't name a closure's calls, so it names these.
+pub inline fn call_visit<Item: Plain, E>(number: u32, item: Item, visit: fn(u32, Item) fails E)
+    fails E {
+  visit(number, item)
+}
+
+// This is none if the slots have both halves, and so don't need it.
+fn Slots.span(self) -> hashes.Span? {
+  if stores_highs(@homes) { none } else { hashes.span(@homes) }
+}
+
+// Gives the number of each entry in the window at start. An empty slot's means nothing.
+inline fn Slots.work_out_numbers(
+  self,
+  start: Size,
+  span: hashes.Span?,
+  edit numbers: [u32; window_size],
+) {
+  require start + window_size <= @marks.size
+
+  spec is_right = @is_valid() and span == @span()
+  claim if is_right {
+    every lane in 0..window_size { @has_number(start + lane, numbers[lane]) }
+  }
+
+  window = @marks[start..][..window_size]
+  lows = @lows[start..][..window_size]
+  if span is some(known) {
+    for lane in 0..window_size {
+      invariant if is_right {
+        every done in 0..lane { @has_number(start + done, numbers[done]) }
+      }
+
+      // This only wraps in an empty slot, or in a spare one on the way back to a home.
+      home = u32.wrap(start) +% u32(lane) +% 1 -% u32(window[lane])
+      prove if is_right and window[lane] != marks.empty { home == @home_at(start + lane) }
+      proof if is_right { hashes.comes_back_from_home(@keys[start + lane], @homes) }
+      numbers[lane] = hashes.number_of(hashes.from_home(home, known, lows[lane]))
+    }
+  } else {
+    highs = @highs[start..][..window_size]
+    for lane in 0..window_size {
+      invariant if is_right {
+        every done in 0..lane { @has_number(start + done, numbers[done]) }
+      }
+
+      proof hashes.comes_back_from_halves(@keys[start + lane])
+      numbers[lane] = hashes.number_of(hashes.from_halves(highs[lane], lows[lane]))
     }
   }
 }

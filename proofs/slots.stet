@@ -173,3 +173,30 @@ pub proof fn Slots.not_crowded_if_free(self, home: Int, slot: Int, gap: Int) {
 
   unfold @is_crowded_around(home)
 }
+
+proof fn drops_lowest_bit(mask: u32) {
+  require mask != 0
+
+  spec lowest = mask.trailing_zeros()
+  claim has_bit32(mask, lowest)
+  claim every lane in 0..32 { lane >= lowest or not has_bit32(mask, lane) }
+  claim every lane in 0..32 {
+    has_bit32(mask & u32(mask - 1), lane) == (lane > lowest and has_bit32(mask, lane))
+  }
+}
+
+// Going from `from` to just past this slot passes this number, and no other.
+proof fn Slots.is_next_number(self, from: Int, slot: Int, number: u32) {
+  require @is_valid(), 0 <= from <= slot < @marks.size
+  require every skipped in from..slot { @marks[skipped] == marks.empty }
+  require @marks[slot] != marks.empty, @has_number(slot, number)
+  claim @slot_of(hashes.of(number)) == slot
+  claim every other: u32 {
+    @is_before(other, slot + 1) == (other == number or @is_before(other, from))
+  } by {
+    hashes.number_comes_back(other)
+  }
+
+  hashes.hash_comes_back(@keys[slot])
+  @finds_at(slot, @keys[slot])
+}
