@@ -3,6 +3,8 @@
 
 pub module
 
+must not panic
+
 part proofs/radar
 
 import ./hashes { Hash }

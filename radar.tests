@@ -65,8 +65,12 @@ fn Pair.remove(edit self, number: ContactNumber) {
 
 fn Pair.look_up(self, number: ContactNumber) { expect @table.get(number) == @model.get(number) }
 
+// This goes by the slot's contact. A number that was worked out from its mark would always agree
+// with it.
 fn Pair.number_at(self, slot: Size) -> ContactNumber {
-  hashes.number_of(@table.slots.hash_at(slot))
+  contact = @table.slots.items[slot]
+  @model.entries.first_where(entry => entry.contact == contact)?.number
+    else panic("the contact in slot {slot} isn't in the list")
 }
 
 fn Pair.compare(self) {

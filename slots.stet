@@ -49,12 +49,6 @@ pub fn Slots.new(homes: Int, unused: Item) -> Slots<Item> {
   }
 }
 
-// The hash of the entry in a slot that's occupied.
-pub fn Slots.hash_at(self, slot: Size) -> Hash {
-  if stores_highs(@homes) { return hashes.from_halves(@highs[slot], @lows[slot]) }
-  hashes.from_home(u32(slot - (@marks[slot] - 1)), hashes.span(@homes), @lows[slot])
-}
-
 // Calls visit with each entry's number and item. It works out a window of numbers at once, and then
 // picks out the occupied slots by a mask.
 pub simd fn Slots.each<Item: Plain, E>(self, visit: fn(u32, Item) fails E) fails E {
