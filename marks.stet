@@ -193,6 +193,8 @@ inline fn row_at(marks: [Mark], start: Size) -> [Mark; row_size] { copy marks[st
 
 pub spec fn occupied(marks: [Mark]) -> Int { marks.count(mark => mark != empty) }
 
+pub spec fn total_distance(marks: [Mark]) -> Int { marks.sum(mark => max(mark - 1, 0)) }
+
 pub proof fn one_more_occupied(fewer: [Mark], more: [Mark], extra: Int) {
   require fewer.size == more.size, 0 <= extra
   require every slot, mark in more {

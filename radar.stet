@@ -143,6 +143,12 @@ pub fn Table.each<E>(self, visit: fn(ContactNumber, Contact) fails E) fails E {
 
 // Measures how far the entries are from home, by reading every slot's byte.
 pub fn Table.distances(self) -> Distances {
+  claim every mark in @slots.marks { mark <= result.greatest + 1 }
+  claim result.greatest == 0 or any mark in @slots.marks { mark == result.greatest + 1 }
+  claim identical(
+    result.mean,
+    if @size == 0 { 0.0 } else { F64(marks.total_distance(@slots.marks)) / F64(@size) },
+  )
   claim never allocates
 
   var total = 0, greatest = 0
@@ -154,4 +160,17 @@ pub fn Table.distances(self) -> Distances {
   }
 
   Distances { mean: if @size == 0 { 0.0 } else { F64(total) / F64(@size) }, greatest }
+}
+
+// Probes don't lengthen with use. Whatever has come and gone, a table's distances are those of any
+// other with the same capacity and numbers, such as a new one.
+pub proof fn history_leaves_no_trace(a: Table, b: Table) {
+  require a.capacity == b.capacity
+  require every number: ContactNumber { (a.get(number) is none) == (b.get(number) is none) }
+  claim a.slots.marks == b.slots.marks
+  claim identical(a.distances(), b.distances())
+
+  a.has_hashes_of(b)
+  a.slots.has_marks_of(b.slots, a.slots.marks.size)
+  prove a.slots.marks == b.slots.marks
 }

@@ -19,3 +19,14 @@ proof fn Table.keeps_others(self, before: Table, number: ContactNumber) {
     before.looks_up(other)
   }
 }
+
+proof fn Table.has_hashes_of(self, other: Table) {
+  require every number: ContactNumber { (@get(number) is none) == (other.get(number) is none) }
+  claim every hash: Hash {
+    (@slots.slot_of(hash) is none) == (other.slots.slot_of(hash) is none)
+  } by {
+    hashes.hash_comes_back(hash)
+    @looks_up(hashes.number_of(hash))
+    other.looks_up(hashes.number_of(hash))
+  }
+}

@@ -200,3 +200,52 @@ proof fn Slots.is_next_number(self, from: Int, slot: Int, number: u32) {
   hashes.hash_comes_back(@keys[slot])
   @finds_at(slot, @keys[slot])
 }
+
+spec fn Slots.has_same_hashes(self, other: Slots<Item>) -> Bool {
+  @homes == other.homes
+    and @is_valid()
+    and other.is_valid()
+    and every hash: Hash { (@slot_of(hash) is none) == (other.slot_of(hash) is none) }
+}
+
+pub proof fn Slots.has_marks_of(self, other: Slots<Item>, end: Int) {
+  require @has_same_hashes(other), 0 <= end <= @marks.size
+  claim every slot in 0..end { @marks[slot] == other.marks[slot] }
+
+  if end > 0 {
+    @has_marks_of(other, end - 1)
+    @is_no_further(other, end - 1)
+    other.is_no_further(self, end - 1)
+  }
+}
+
+// Otherwise the other table would have one slot too few for the entries that share this one's home.
+proof fn Slots.is_no_further(self, other: Slots<Item>, slot: Int) {
+  require @has_same_hashes(other), 0 <= slot < @marks.size
+  require every earlier in 0..slot { @marks[earlier] == other.marks[earlier] }
+  claim @marks[slot] <= other.marks[slot]
+
+  if @marks[slot] > other.marks[slot] {
+    first = @first_with_home_of(slot)
+    prove every at in first..=slot { first <= (other.slot_of(@keys[at]) else -1) < slot } by {
+      @finds_at(at, @keys[at])
+    }
+
+    pigeonhole_in_range(@keys[first..=slot], hash => other.slot_of(hash) else -1, first, slot)
+  }
+}
+
+// The entries that share a home are next to each other, and this is where they start.
+spec fn Slots.first_with_home_of(self, slot: Int) -> Int {
+  require @is_valid(), 0 <= slot < @marks.size, @marks[slot] != marks.empty
+  claim 0 <= result <= slot
+  claim every at in 0..=slot {
+    (at >= result) == (@marks[at] != marks.empty and at - @marks[at] == slot - @marks[slot])
+  }
+
+  if @marks[slot] > 1 and @marks[slot - 1] == @marks[slot] - 1 {
+    @first_with_home_of(slot - 1)
+  } else {
+    slot
+  }
+}
