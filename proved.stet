@@ -4,13 +4,30 @@ import ./radar { Contact, ContactNumber, Table }
 // `get` lends a place, so it can't have claims of its own.
 pub fn look_up(table: Table, number: ContactNumber) -> Contact? {
   claim never allocates
+  claim terminates
 
   table.get(number)
+}
+
+// Writing to that place changes that contact, and nothing else.
+pub fn change_in_place(edit table: Table, number: ContactNumber, changed: Contact) {
+  claim table.get(number) == if (old table).get(number) is none { none } else { changed }
+  claim every other: ContactNumber {
+    other == number or table.get(other) == (old table).get(other)
+  }
+
+  claim table.size == old table.size and table.capacity == old table.capacity
+  claim never allocates
+  claim terminates
+
+  if edit table.get(number) is some(contact) { contact = changed }
+  proof table.after_edit(old table, number)
 }
 
 // `each` allocates only if its closure does.
 pub fn count_eastbound(table: Table) -> Int {
   claim never allocates
+  claim terminates
 
   var count = 0
   table.each((_, contact) => if contact.east_cm_per_s > 0 { count += 1 })

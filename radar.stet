@@ -42,6 +42,7 @@ pub type Table { pub readonly capacity: Capacity, pub readonly size: Size, slots
   where size <= capacity, slots.homes == capacity
   claim @slots.is_valid()
   claim @size == marks.occupied(@slots.marks)
+  claim every pub method except [get] { @capacity == old @capacity }
 
 pub fn Table.new(capacity: Capacity) -> Table {
   claim result.capacity == capacity and result.size == 0
@@ -74,6 +75,7 @@ pub inline fn Table.insert(edit self, number: ContactNumber, contact: Contact) -
 
   claim every other: ContactNumber { other == number or @get(other) == (old self).get(other) }
   claim never allocates
+  claim terminates
 
   hash = hashes.of(number)
   if @slots.find(hash) is some(slot) {
@@ -117,6 +119,7 @@ pub inline fn Table.remove(edit self, number: ContactNumber) -> Contact? {
   claim @size == old @size - if result is none { 0 } else { 1 }
   claim every other: ContactNumber { other == number or @get(other) == (old self).get(other) }
   claim never allocates
+  claim terminates
 
   slot = try @slots.find(hashes.of(number))
   removed = @slots.items[slot]
@@ -150,6 +153,7 @@ pub fn Table.distances(self) -> Distances {
     if @size == 0 { 0.0 } else { F64(marks.total_distance(@slots.marks)) / F64(@size) },
   )
   claim never allocates
+  claim terminates
 
   var total = 0, greatest = 0
   for mark in @slots.marks {

@@ -30,3 +30,18 @@ proof fn Table.has_hashes_of(self, other: Table) {
     other.looks_up(hashes.number_of(hash))
   }
 }
+
+internal proof fn Table.after_edit(self, before: Table, number: ContactNumber) {
+  require @capacity == before.capacity,
+    @slots.marks == before.slots.marks,
+    @slots.keys == before.slots.keys
+  require @slots.lows == before.slots.lows, @slots.highs == before.slots.highs
+  require every slot, contact in @slots.items {
+    before.slots.holds(slot, hashes.of(number)) or contact == before.slots.items[slot]
+  }
+
+  claim every other: ContactNumber { other == number or @get(other) == before.get(other) }
+
+  @slots.after_edit(before.slots)
+  @keeps_others(before, number)
+}
