@@ -15,6 +15,9 @@ pub const empty: Mark = 0
 const at_home: Mark = 1
 const farthest: Mark = max_distance + 1
 
+// The limit is the byte's own, so no distance that would fit is refused.
+claim max_distance + 1 == u8.max_value()
+
 // At 90% load, about one search in a thousand needs a second window.
 pub const window_size = 32
 
