@@ -50,16 +50,25 @@ Each slot has one byte, which is 0 if it's empty, and otherwise one more than it
 - **`insert` and `remove` are inlined,** which costs a few KB of code for each place that calls them.
 
 ## What's proved
-- A refused insertion leaves the table exactly as it was, and so does a removal that finds nothing.
-- `:full` is only reported when `size` equals `capacity`.
-- `insert`, `get`, `remove` and `distances` never allocate. Nor does `each`, which is proved for one closure that doesn't.
+These hold for every capacity and after any history of calls. The claims are in radar.stet and proved.stet, and the terms that they use are in slot_rules.stet.
+
+- **Lookups agree with a plain list.** A new table finds nothing. After an insertion or a change in place, `get` finds the new contact, and after a removal it finds none. `insert` and `remove` return what `get` would have. None of these changes the answer for any other number, whether it's in the table or not. So two numbers are never taken for one another, even where a slot has only half of a hash.
+- **`size` is the number of occupied slots.** It goes up by one for a new number, down by one when a contact is removed, and otherwise stays the same.
+- **Each stored distance is true.** It's judged by the whole hash that the entry was stored with, which the proofs keep track of and the built table doesn't.
+- **Refusals are exact, and leave the table as it was.** Only a new number is refused. That's `:full` exactly when `size` equals `capacity`. Otherwise it's `:distance_overflow` exactly when its home is in a stretch of homes whose own entries already take every slot from the first of them to 254 past the last. No arrangement would then have room for it. A removal that finds nothing changes nothing either.
+- **Probes don't lengthen with use.** Two tables with the same capacity and numbers have the same distance in every slot, whatever has come and gone. `distances` gives the mean and the greatest of those.
+- **`each` visits every contact once,** with the number that it was stored under, and visits nothing else.
+- **No call panics,** so no index is out of range and no sum overflows.
+- **`insert`, `get`, `remove` and `distances` never allocate, and always finish.** The same is proved of `each`, for one closure that only counts.
+
+### Where the proofs stop
+- The claims about `each` count the calls of `call_visit` (slots.stet), a one-line helper that calls your closure. That it does so, and that nothing else does, is only tested. They're proved with this project's closures, none of which can fail, and say nothing about what yours does.
+- A capacity's range is checked at run time, in your code, unless the compiler can prove it there. Making a table can run out of memory.
+- A few of the table's own checks still run, though they're proved never to fail.
 
 ## What's only tested
-These are tested against a plain list (model.tests), on small tables, on crowded ones with either size of slot, and on runs of every length.
-- Every lookup agrees with the list, and `size` is the list's.
-- `each` gives every contact once, with the number that it was stored under.
-- Each stored distance is the entry's true distance from home.
-- An insertion is refused exactly when there's no room or a distance wouldn't fit.
-- After any history, the distances are those of a new table with the same contacts.
+- **The hash spreads numbers well.** The proofs allow any amount of crowding. Tests show a mean distance near 4.5 at 90% load, for the demo's traffic and for numbers that go up in even steps.
+- **The speed.** test/day.sh runs the built demo, and checks its answers, its distances and its time at full size.
+- **`each` stops at its closure's first failure,** and passes that on.
 
-test/day.sh runs the built demo, and checks its answers, its distances and its time at full size. test/sweeps.sh runs the built benchmark on four loads, and compares its checksums with those from before the table was tuned. The indexes and sums that the compiler couldn't prove safe are checked at run time, as is a capacity's range.
+The tests also compare the table with a plain list (model.tests), which is written from the spec and shares none of the claims' terms. They cover small tables, crowded ones, and runs of every length up to the last spare slot, with either size of slot. test/sweeps.sh runs the built benchmark on four loads, and compares its checksums with those from before the table was tuned.

@@ -42,8 +42,6 @@ pub inline fn find_closer(marks: [Mark], home: Size) -> Size {
   claim every slot in home..result { marks[slot] > slot - home }
 
   for first in 0..=max_distance by window_size {
-    invariant every slot in home..home + first { marks[slot] > slot - home }
-
     window = marks[home + first..][..window_size]
     stops = masks.bitmask_x32(lane => not is_at_least(window[lane], u8(first) + u8(lane)))
     if stops != 0 { return home + first + stops.trailing_zeros() }

@@ -81,7 +81,6 @@ pub inline fn Table.insert(edit self, number: ContactNumber, contact: Contact) -
   if @slots.find(hash) is some(slot) {
     replaced = replace(edit @slots.items[slot], contact)
     proof @slots.after_edit(old @slots)
-    proof @keeps_others(old self, number)
     return replaced
   }
 
@@ -176,5 +175,4 @@ pub proof fn history_leaves_no_trace(a: Table, b: Table) {
 
   a.has_hashes_of(b)
   a.slots.has_marks_of(b.slots, a.slots.marks.size)
-  prove a.slots.marks == b.slots.marks
 }

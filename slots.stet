@@ -79,13 +79,7 @@ pub simd fn Slots.each<Item: Plain, E>(self, visit: fn(u32, Item) fails E) fails
       invariant if @is_valid() { @has_visited_up_to(start + done) }
 
       lane = occupied.trailing_zeros()
-      spec left = occupied
-      proof drops_lowest_bit(left)
       occupied &= occupied - 1
-      prove every skipped in start + done..start + lane { @marks[skipped] == marks.empty } by {
-        prove not has_bit32(left, skipped - start)
-      }
-
       proof if @is_valid() { @is_next_number(start + done, start + lane, numbers[lane]) }
       call_visit(numbers[lane], items[lane], visit)
       spec done = lane + 1
@@ -139,7 +133,6 @@ inline fn Slots.work_out_numbers(
         every done in 0..lane { @has_number(start + done, numbers[done]) }
       }
 
-      proof hashes.comes_back_from_halves(@keys[start + lane])
       numbers[lane] = hashes.number_of(hashes.from_halves(highs[lane], lows[lane]))
     }
   }

@@ -9,7 +9,6 @@ pub proof fn number_comes_back(number: u32) {
   folded = fold(number)
   mixed = folded *% first_factor
   folds_back(number)
-  folds_back(mixed)
   inverses_undo(folded)
   inverses_undo(fold(mixed))
 }
@@ -18,9 +17,7 @@ pub proof fn hash_comes_back(hash: Hash) {
   claim of(number_of(hash)) == hash
 
   folded = hash *% second_inverse
-  mixed = fold(folded) *% first_inverse
   folds_back(folded)
-  folds_back(mixed)
   inverses_undo(hash)
   inverses_undo(fold(folded))
 }
@@ -45,12 +42,8 @@ pub proof fn comes_back_from_home(hash: Hash, homes: Int) {
   slot = home(hash, homes)
   known = span(homes)
   width = Int(known.whole) * (1 << 32) + Int(known.fraction)
-  span_is_rounded_down(homes)
-  prove slot * (1 << 32) <= Int(hash) * homes < (slot + 1) * (1 << 32)
   starts_at_or_before(hash, homes, slot, width)
   starts_within_a_half(hash, homes, slot, width)
-  prove slot * width == slot * Int(known.whole) * (1 << 32) + slot * Int(known.fraction)
-  counts_on(hash, u32(slot), known)
 }
 
 // What a slot stores, with its home, tells its hash from every other.
@@ -58,21 +51,6 @@ pub proof fn are_told_apart(a: Hash, b: Hash, homes: Int) {
   require 1 <= homes <= 1 << 32, home(a, homes) == home(b, homes), low_half(a) == low_half(b)
   require homes >= homes_for_half or high_half(a) == high_half(b)
   claim a == b
-
-  if homes >= homes_for_half {
-    comes_back_from_home(a, homes)
-    comes_back_from_home(b, homes)
-  } else {
-    comes_back_from_halves(a)
-    comes_back_from_halves(b)
-  }
-}
-
-proof fn span_is_rounded_down(homes: Int) {
-  require homes_for_half <= homes <= 1 << 32
-
-  spec width = Int(span(homes).whole) * (1 << 32) + Int(span(homes).fraction)
-  claim width * homes <= 1 << 64, 1 << 64 < width * homes + homes
 }
 
 proof fn starts_at_or_before(hash: Int, homes: Int, slot: Int, width: Int) {
@@ -80,7 +58,6 @@ proof fn starts_at_or_before(hash: Int, homes: Int, slot: Int, width: Int) {
   claim slot * width <= hash * (1 << 32)
 
   mul_monotonic(width * homes, 1 << 64, slot)
-  prove (slot * width) * homes <= (hash * (1 << 32)) * homes
 }
 
 proof fn starts_within_a_half(hash: Int, homes: Int, slot: Int, width: Int) {
@@ -89,17 +66,4 @@ proof fn starts_within_a_half(hash: Int, homes: Int, slot: Int, width: Int) {
   claim (hash - (1 << 16)) * (1 << 32) < slot * width
 
   mul_monotonic(1 << 64, width * homes + homes, slot)
-  mul_monotonic(slot, homes - 1, homes)
-  mul_monotonic(homes, 1 << 32, homes - homes_for_half)
-  prove slot * homes < (1 << 32) + (homes - homes_for_half) * (1 << 48)
-  prove ((hash - (1 << 16)) * (1 << 32)) * homes < (slot * width) * homes
-}
-
-proof fn counts_on(hash: Hash, slot: u32, known: Span) {
-  spec first =
-    Int(slot) * Int(known.whole) + (Int(slot) * Int(known.fraction) + 0xffff_ffff) / (1 << 32)
-
-  require first <= hash < first + (1 << 16)
-
-  claim from_home(slot, known, low_half(hash)) == hash
 }

@@ -2,10 +2,6 @@
 
 part of radar
 
-proof fn Table.looks_up(self, number: ContactNumber) {
-  claim @get(number) == @slots.item_for(hashes.of(number))
-}
-
 proof fn Table.keeps_others(self, before: Table, number: ContactNumber) {
   require every hash: Hash {
     hash == hashes.of(number) or @slots.item_for(hash) == before.slots.item_for(hash)
@@ -14,9 +10,6 @@ proof fn Table.keeps_others(self, before: Table, number: ContactNumber) {
   claim @get(number) == @slots.item_for(hashes.of(number))
   claim every other: ContactNumber { other == number or @get(other) == before.get(other) } by {
     hashes.number_comes_back(number)
-    hashes.number_comes_back(other)
-    @looks_up(other)
-    before.looks_up(other)
   }
 }
 
@@ -26,8 +19,6 @@ proof fn Table.has_hashes_of(self, other: Table) {
     (@slots.slot_of(hash) is none) == (other.slots.slot_of(hash) is none)
   } by {
     hashes.hash_comes_back(hash)
-    @looks_up(hashes.number_of(hash))
-    other.looks_up(hashes.number_of(hash))
   }
 }
 

@@ -9,6 +9,7 @@ proof fn Slots.matches_are_exact(self, hash: Hash) {
   claim every slot in home..@marks.size {
     if @matches(slot, hash, home) { @holds(slot, hash) }
   } by {
+    // The mark shows that the entry has this home.
     hashes.are_told_apart(@keys[slot], hash, @homes)
   }
 }
@@ -58,10 +59,14 @@ pub proof fn Slots.after_insertion(
 
   prove @has_true_distances()
   prove @has_true_halves()
-  prove @is_in_order()
   prove @has_no_doubles()
+
+  // The new entry is after those with its home or an earlier one, and before the rest.
+  prove @is_in_order()
+
+  // The gap is the only slot that has been filled.
   marks.one_more_occupied(before.marks, @marks, gap)
-  @finds_at(slot, hash)
+
   prove every other: Hash {
     other == hash or identical(@item_for(other), before.item_for(other))
   } by {
@@ -104,8 +109,11 @@ pub proof fn Slots.after_removal(self, before: Slots<Item>, slot: Int, hash: Has
 
   prove @has_true_distances()
   prove @has_true_halves()
-  prove @is_in_order()
   prove @has_no_doubles()
+
+  // The shift stopped where no later entry could have come closer to home.
+  prove @is_in_order()
+
   marks.one_more_occupied(@marks, before.marks, end)
   prove every other: Hash {
     other == hash or identical(@item_for(other), before.item_for(other))
@@ -150,7 +158,6 @@ proof fn Slots.crowded_up_to(self, home: Int, stuck: Int) {
 
   first = @run_start(home)
   prove @fills_its_reach(first, stuck - max_distance)
-  unfold @is_crowded_around(home)
 }
 
 // The nearest entry that's at home, at or before this slot.
@@ -166,23 +173,6 @@ pub proof fn Slots.not_crowded_if_free(self, home: Int, slot: Int, gap: Int) {
   require @is_valid(), 0 <= home <= slot <= gap < @marks.size, slot - home <= max_distance
   require @marks[slot] <= slot - home, @marks[gap] == marks.empty, marks.can_move(@marks, slot, gap)
   claim not @is_crowded_around(home)
-
-  prove every first in 0..=home {
-    every last in home..@homes { not @fills_its_reach(first, last) }
-  }
-
-  unfold @is_crowded_around(home)
-}
-
-proof fn drops_lowest_bit(mask: u32) {
-  require mask != 0
-
-  spec lowest = mask.trailing_zeros()
-  claim has_bit32(mask, lowest)
-  claim every lane in 0..32 { lane >= lowest or not has_bit32(mask, lane) }
-  claim every lane in 0..32 {
-    has_bit32(mask & u32(mask - 1), lane) == (lane > lowest and has_bit32(mask, lane))
-  }
 }
 
 // Going from `from` to just past this slot passes this number, and no other.
@@ -198,7 +188,6 @@ proof fn Slots.is_next_number(self, from: Int, slot: Int, number: u32) {
   }
 
   hashes.hash_comes_back(@keys[slot])
-  @finds_at(slot, @keys[slot])
 }
 
 spec fn Slots.has_same_hashes(self, other: Slots<Item>) -> Bool {
@@ -227,6 +216,8 @@ proof fn Slots.is_no_further(self, other: Slots<Item>, slot: Int) {
 
   if @marks[slot] > other.marks[slot] {
     first = @first_with_home_of(slot)
+
+    // The other table has to fit all of those in before this slot.
     prove every at in first..=slot { first <= (other.slot_of(@keys[at]) else -1) < slot } by {
       @finds_at(at, @keys[at])
     }
