@@ -264,6 +264,42 @@ test "each stops at its closure's first failure" {
   expect calls == 1
 }
 
+// A table that's 90% full of contacts, which are numbered as they appear.
+type Harbour { table: Table, last_number: ContactNumber }
+
+fn Harbour.new(capacity: Capacity, last_number: ContactNumber) -> Harbour {
+  var harbour = Harbour { table: Table(capacity), last_number }
+  harbour.admit(capacity * 9 / 10)
+  harbour
+}
+
+fn Harbour.admit(edit self, count: Int) {
+  for _ in 0..count {
+    @last_number = @last_number +% 1
+    expect @table.insert(@last_number, contact_at(0)) is none
+  }
+}
+
+fn Harbour.turn_over(edit self, leaving: [ContactNumber]) {
+  for number in leaving { expect @table.remove(number) is not none }
+  @admit(leaving.size)
+}
+
+// `each` can't remove, so a program with fixed memory collects the stale contacts in a buffer.
+test "a tracker that drops the first thousand stale contacts of each visit is never refused" {
+  var harbour = Harbour(100_000, 0), rng = random.new(1)
+  for _ in 0..20 {
+    var stale = List<ContactNumber>()
+    harbour.table.each((number, _) => if stale.size < 1_000 and rng.below(50) == 0 {
+      stale.push(number)
+    })
+
+    harbour.turn_over(stale)
+  }
+
+  expect harbour.table.distances().mean < 5.5
+}
+
 type SmallCapacity = Int where 1 <= it <= 12
 type FewNumbers = u32 where it < 16
 type Step = insert(FewNumbers) | remove(FewNumbers) | look_up(ContactNumber)
