@@ -300,6 +300,30 @@ test "a tracker that drops the first thousand stale contacts of each visit is ne
   expect harbour.table.distances().mean < 5.5
 }
 
+// Random homes give a mean distance of 4.5, and seldom over 9 in a table as small as these.
+test "choosing contacts by their places in a visit doesn't crowd a table" (seed: u32) {
+  set_time_limit(120s)
+  var rng = random.new(seed)
+  var harbour = Harbour(rng.between(3_000, 6_000), seed)
+  count = rng.between(100, 1_000)
+  every_nth = rng.between(1, harbour.table.size / count)
+  to_spare = harbour.table.size - count * every_nth
+  first = rng.choice([0, rng.between(0, to_spare), to_spare]) else panic("the list isn't empty")
+
+  for _ in 0..10 {
+    var visited = List<ContactNumber>()
+    harbour.table.each((number, _) => visited.push(number))
+    chosen = List.filled_by(count, i => visited[first + i * every_nth])
+
+    // They're spread out enough for a table of their own, and so are those that they leave behind.
+    var smaller = Table(2 * count)
+    for number in chosen { expect smaller.insert(number, contact_at(0)) is none }
+    expect smaller.distances().mean < 4.5
+    harbour.turn_over(chosen)
+    expect harbour.table.distances().mean < 20.0
+  }
+}
+
 type SmallCapacity = Int where 1 <= it <= 12
 type FewNumbers = u32 where it < 16
 type Step = insert(FewNumbers) | remove(FewNumbers) | look_up(ContactNumber)
