@@ -9,7 +9,7 @@
 1. Every lookup agrees with a plain list of the same contacts. No contact is lost, doubled, mixed up with another or brought back.
 2. Each stored distance is its entry's true distance from home.
 3. An insertion is refused only if there's no room or a distance byte would overflow, and then the table is left as it was.
-4. Probes don't lengthen as the day wears on. A removal leaves no tombstone, so the distances are those of a new table with the same contacts.
+4. Probes don't lengthen as the day wears on. A removal leaves no tombstone, so the distances are those of a new table with the same contacts. Choosing contacts by their order in a visit doesn't crowd a table either.
 5. Once the table is made, nothing that it does allocates.
 6. With 100,000 slots kept 90% full, tens of millions of operations take seconds.
 

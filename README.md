@@ -26,7 +26,7 @@ fn main() {
 | `insert(number, contact)` | Stores a contact under any u32. If the number is in use, it replaces that contact and returns it. A new number is refused with `:full` if there's no room, or with `:distance_overflow` if any entry would end up more than 254 slots from home. |
 | `get(number)` | Returns the contact, which you can change in place, or none. |
 | `remove(number)` | Takes the contact out and returns it, or returns none. |
-| `each(visit)` | Calls `visit(number, contact)` for every contact, in no particular order. |
+| `each(visit)` | Calls `visit(number, contact)` for every contact, in a scattered order. You can't change the table meanwhile, so collect the numbers to remove first. |
 | `distances()` | Returns the mean and the greatest distance from home. |
 | `size`, `capacity` | How many contacts it holds, and how many it has room for. |
 
@@ -47,6 +47,7 @@ Each slot has one byte, which is 0 if it's empty, and otherwise one more than it
 
 - **Numbers aren't stored** (hashes.stet). No two have the same hash, and an entry's home gives away the top of it. So a table of 65,536 slots or more keeps just the low 16 bits, and `each` works the number out again.
 - **The bytes, the hashes and the contacts are in separate lists** (slots.stet), so that a search compares 32 slots at once, and a shift moves 16 at once.
+- **`each` strides over the slots** (tours.stet), so that the contacts it gives first come from all over the table. In the slots' own order, removing or copying just those would crowd one end. A visit takes about 0.7 ms for 100,000 slots, and several times as long for each slot once a table is too large for the cache.
 - **`insert` and `remove` are inlined,** which costs a few KB of code for each place that calls them.
 
 ## What's proved
@@ -68,6 +69,7 @@ These hold for every capacity and after any history of calls. The claims are in 
 
 ## What's only tested
 - **The hash spreads numbers well.** The proofs allow any amount of crowding. Tests show a mean distance near 4.5 at 90% load, for the demo's traffic and for numbers that go up in even steps.
+- **A visit's order is scattered.** Tests replace the contacts at evenly spaced places in a visit, and copy them to a smaller table. Nothing is refused, though dropping just the first few again and again can double the mean distance for a while.
 - **The speed.** test/day.sh runs the built demo, and checks its answers, its distances and its time at full size.
 - **`each` stops at its closure's first failure,** and passes that on.
 

@@ -45,7 +45,7 @@ pub fn span(homes: Int) -> Span {
 // The hash that has this home and this low half. It counts on from `home * span`, which is the
 // home's first hash or just before it, and less than 2^16 before its last.
 //
-// The sums wrap because a vector computes this for empty slots too. They don't for a real entry.
+// The sums wrap so that they need no checks. They don't for a real entry.
 pub inline fn from_home(home: u32, span: Span, low: u16) -> Hash {
   first = home *% span.whole +% u32((u64(home) * u64(span.fraction) + 0xffff_ffff) >> 32)
   first +% ((u32(low) -% first) & 0xffff)

@@ -129,8 +129,8 @@ pub inline fn Table.remove(edit self, number: ContactNumber) -> Contact? {
   removed
 }
 
-// Calls visit with each contact and its number, in no particular order. It stops at the first call
-// that fails.
+// Calls visit with each contact and its number, in an order that's scattered over the table. It
+// stops at the first call that fails.
 pub fn Table.each<E>(self, visit: fn(ContactNumber, Contact) fails E) fails E {
   // Each number in the table is visited once, with its own contact, and no other number is.
   claim before slots.call_visit<Contact>(number, contact, _) { @get(number) == contact }

@@ -64,22 +64,24 @@ pub spec fn Slots.item_for(self, hash: Hash) -> Item? {
   if @slot_of(hash) is some(slot) { @items[slot] } else { none }
 }
 
-// Whether each entry before this slot has been visited once, and no other number has.
-pub spec fn Slots.has_visited_up_to(self, end: Int) -> Bool {
+// Whether each entry has been visited once, and no other number has.
+pub spec fn Slots.has_visited_all(self) -> Bool {
   every number: u32 {
-    call_visit(number: number).calls.size == Int(@is_before(number, end))
+    call_visit(number: number).calls.size == Int(@slot_of(hashes.of(number)) is not none)
   }
 }
 
-spec fn Slots.is_before(self, number: u32, end: Int) -> Bool {
-  @slot_of(hashes.of(number)) is some(slot) and slot < end
+// The same, of the entries that the tour reaches before this turn.
+spec fn Slots.has_visited_before(self, tour: Tour, turn: Int) -> Bool {
+  every number: u32 {
+    call_visit(number: number).calls.size == Int(@is_before(number, tour, turn))
+  }
 }
 
-// This is true of any number if the slot is empty.
-spec fn Slots.has_number(self, slot: Int, number: u32) -> Bool {
-  require 0 <= slot < @marks.size
+spec fn Slots.is_before(self, number: u32, tour: Tour, turn: Int) -> Bool {
+  require @marks.size <= tour.length
 
-  @marks[slot] == marks.empty or number == hashes.number_of(@keys[slot])
+  @slot_of(hashes.of(number)) is some(slot) and tour.turn_of(slot) < turn
 }
 
 // Whether one more entry with this home couldn't fit, however the entries were arranged. That's so

@@ -6,6 +6,7 @@ import masks
 import ./hashes { Hash }
 import ./marks { Mark, max_distance, window_size }
 import ./rows { Part, row_size }
+import ./tours { Tour }
 
 // A slot is the same position in each of the lists, and the rest of it only means something while
 // its mark isn't empty. `lows` and `highs` have the halves of its hash. With enough homes, the high
@@ -49,41 +50,29 @@ pub fn Slots.new(homes: Int, unused: Item) -> Slots<Item> {
   }
 }
 
-// Calls visit with each entry's number and item. It works out a window of numbers at once, and then
-// picks out the occupied slots by a mask.
-pub simd fn Slots.each<Item: Plain, E>(self, visit: fn(u32, Item) fails E) fails E {
+// Calls visit with each entry's number and item, in an order that's scattered over the slots.
+pub fn Slots.each<Item: Plain, E>(self, visit: fn(u32, Item) fails E) fails E {
   claim before call_visit<Item>(number, item, _) {
     if @is_valid() { identical(@item_for(hashes.of(number)), some(item)) }
   }
 
-  claim if succeeds and @is_valid() { @has_visited_up_to(@marks.size) }
+  claim if succeeds and @is_valid() { @has_visited_all() }
 
   span = @span()
-  var numbers = [u32(0); window_size]
-  for start in 0..@homes + max_distance by window_size {
-    invariant if @is_valid() { @has_visited_up_to(start) }
+  tour = Tour(@marks.size)
+  var slot: Size = 0
+  for turn in 0..tour.length {
+    invariant slot < tour.length and (turn == tour.length or tour.turn_of(slot) == turn)
+    invariant if @is_valid() { @has_visited_before(tour, turn) }
 
-    window = @marks[start..][..window_size]
-    var occupied = masks.bitmask_x32(lane => window[lane] != marks.empty)
-    if occupied == 0 { continue }
-
-    @work_out_numbers(start, span, edit numbers)
-    items = @items[start..][..window_size]
-    spec var done = 0
-    while occupied != 0 {
-      invariant 0 <= done <= window_size
-      invariant every lane in 0..window_size {
-        has_bit32(occupied, lane) == (lane >= done and @marks[start + lane] != marks.empty)
-      }
-
-      invariant if @is_valid() { @has_visited_up_to(start + done) }
-
-      lane = occupied.trailing_zeros()
-      occupied &= occupied - 1
-      proof if @is_valid() { @is_next_number(start + done, start + lane, numbers[lane]) }
-      call_visit(numbers[lane], items[lane], visit)
-      spec done = lane + 1
+    proof tour.takes_turns(slot)
+    if slot < @marks.size and @marks[slot] != marks.empty {
+      number = hashes.number_of(@hash_at(slot, span))
+      proof if @is_valid() { @is_only_number_at(slot, number) }
+      call_visit(number, @items[slot], visit)
     }
+
+    slot = tour.next(slot)
   }
 }
 
@@ -98,44 +87,14 @@ fn Slots.span(self) -> hashes.Span? {
   if stores_highs(@homes) { none } else { hashes.span(@homes) }
 }
 
-// Gives the number of each entry in the window at start. An empty slot's means nothing.
-inline fn Slots.work_out_numbers(
-  self,
-  start: Size,
-  span: hashes.Span?,
-  edit numbers: [u32; window_size],
-) {
-  require start + window_size <= @marks.size
+// Works out an entry's whole hash from what its slot stores.
+inline fn Slots.hash_at(self, slot: Size, span: hashes.Span?) -> Hash {
+  require slot < @marks.size and @marks[slot] != marks.empty
+  claim if @is_valid() and span == @span() { result == @keys[slot] }
 
-  spec is_right = @is_valid() and span == @span()
-  claim if is_right {
-    every lane in 0..window_size { @has_number(start + lane, numbers[lane]) }
-  }
-
-  window = @marks[start..][..window_size]
-  lows = @lows[start..][..window_size]
-  if span is some(known) {
-    for lane in 0..window_size {
-      invariant if is_right {
-        every done in 0..lane { @has_number(start + done, numbers[done]) }
-      }
-
-      // This only wraps in an empty slot, or in a spare one on the way back to a home.
-      home = u32.wrap(start) +% u32(lane) +% 1 -% u32(window[lane])
-      prove if is_right and window[lane] != marks.empty { home == @home_at(start + lane) }
-      proof if is_right { hashes.comes_back_from_home(@keys[start + lane], @homes) }
-      numbers[lane] = hashes.number_of(hashes.from_home(home, known, lows[lane]))
-    }
-  } else {
-    highs = @highs[start..][..window_size]
-    for lane in 0..window_size {
-      invariant if is_right {
-        every done in 0..lane { @has_number(start + done, numbers[done]) }
-      }
-
-      numbers[lane] = hashes.number_of(hashes.from_halves(highs[lane], lows[lane]))
-    }
-  }
+  known = span else return hashes.from_halves(@highs[slot], @lows[slot])
+  proof if span == @span() { hashes.comes_back_from_home(@keys[slot], @homes) }
+  hashes.from_home(u32.wrap(slot + 1 - @marks[slot]), known, @lows[slot])
 }
 
 pub inline fn Slots.fill(edit self, slot: Size, distance: Int, hash: Hash, item: Item) {

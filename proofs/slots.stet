@@ -175,19 +175,13 @@ pub proof fn Slots.not_crowded_if_free(self, home: Int, slot: Int, gap: Int) {
   claim not @is_crowded_around(home)
 }
 
-// Going from `from` to just past this slot passes this number, and no other.
-proof fn Slots.is_next_number(self, from: Int, slot: Int, number: u32) {
-  require @is_valid(), 0 <= from <= slot < @marks.size
-  require every skipped in from..slot { @marks[skipped] == marks.empty }
-  require @marks[slot] != marks.empty, @has_number(slot, number)
-  claim @slot_of(hashes.of(number)) == slot
-  claim every other: u32 {
-    @is_before(other, slot + 1) == (other == number or @is_before(other, from))
-  } by {
+proof fn Slots.is_only_number_at(self, slot: Int, number: u32) {
+  require @is_valid(), 0 <= slot < @marks.size, @marks[slot] != marks.empty
+  require number == hashes.number_of(@keys[slot])
+  claim every other: u32 { (@slot_of(hashes.of(other)) == slot) == (other == number) } by {
     hashes.number_comes_back(other)
+    hashes.hash_comes_back(@keys[slot])
   }
-
-  hashes.hash_comes_back(@keys[slot])
 }
 
 spec fn Slots.has_same_hashes(self, other: Slots<Item>) -> Bool {
