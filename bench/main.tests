@@ -8,3 +8,8 @@ test "a load is three numbers, or none for the full day" {
   expect parse_load([50, 2, 7]) == Load { capacity: 50, sweeps: 2, number_step: 7 }
   expect parse_load([9, 2, 7]) is none and parse_load([50, none, 7]) is none
 }
+
+test "a load whose numbers would come round again is refused" {
+  (sweeps, step) = each((200, 4_096), (10, 65_536), (10, 0))
+  expect parse_load([100_000, sweeps, step]) is none
+}
