@@ -13,3 +13,21 @@ test "a load whose numbers would come round again is refused" {
   (sweeps, step) = each((200, 4_096), (10, 65_536), (10, 0))
   expect parse_load([100_000, sweeps, step]) is none
 }
+
+type SmallCapacity = Int where 10 <= it <= 100
+type FewSweeps = Int where 0 <= it <= 30
+type Shift = Int where 20 <= it <= 31
+
+// The more zeros a step ends with, the sooner its numbers wrap.
+test "no load that's accepted blames the table" (
+  capacity: SmallCapacity,
+  sweeps: FewSweeps,
+  step: ContactNumber,
+  shift: Shift,
+) {
+  if parse_load([capacity, sweeps, Int(step <<% shift)]) is some(load) {
+    expect run(load).operations == sweeps * 13 * (capacity / 10)
+  }
+
+  expect parse_load([capacity, sweeps, Int((step | 1) <<% 20)]) is not none
+}
