@@ -40,7 +40,7 @@ This runs a simulated day on 100,000 slots that are kept 90% full: 6 million arr
 ## The benchmark
     stet build bench/main.stet -o tmp/bench && tmp/bench
 
-This is a tracking program's day: 1,000 sweeps over 90,000 contacts in 100,000 slots, which is 130 million operations in a random order. The table takes 1.5 MB, and about 3 seconds on the same core when the machine is quiet. Nearly half of that is what the same loop takes on a bare array. `tmp/bench CAPACITY SWEEPS NUMBER_STEP` runs another load.
+This is a tracking program's day: 1,000 sweeps over 90,000 contacts in 100,000 slots, which is 130 million operations in a random order. The table takes 1.5 MB, and about 3 seconds on the same core when the machine is quiet. Nearly half of that is what the same loop takes on a bare array. `tmp/bench CAPACITY SWEEPS NUMBER_STEP` runs another load, unless its contact numbers would wrap round and repeat.
 
 ## How it works
 Each slot has one byte, which is 0 if it's empty, and otherwise one more than its entry's distance from home. An insertion displaces the entries that are closer to home, a failed search stops early, where the entries are closer to home than its own would be, and a removal shifts the following entries back. Entries that run past the last home slot go into spare slots, and don't wrap around.

@@ -2,7 +2,7 @@
 // contacts, so two builds have to print the same. The time goes to the log.
 import radar { ContactNumber }
 import ./tracker { Tracker }
-import ./waters { Waters }
+import ./waters { Waters, max_sweeps }
 
 const sweeps_between_visits = 10
 
@@ -15,7 +15,8 @@ data Outcome { operations: Int, visits: Int, checksum: u64, table_time: Duration
 
 fn main() -> u8 {
   load = parse_load(Env.args().map(argument => argument.to_int())) else {
-    Log.line("usage: bench [CAPACITY SWEEPS NUMBER_STEP], with a capacity of at least 10")
+    Log.line("usage: bench [CAPACITY SWEEPS NUMBER_STEP]")
+    Log.line("The capacity has to be at least 10, and the step mustn't make a number repeat.")
     return 2
   }
 
@@ -27,7 +28,7 @@ fn main() -> u8 {
 }
 
 fn parse_load(arguments: [Int?]) -> Load? {
-  match arguments {
+  load = match arguments {
     [] => Load { capacity: 100_000, sweeps: 1_000, number_step: 1 }
     [some(capacity), some(sweeps), some(step)] if capacity >= 10 => Load {
       capacity: try radar.Capacity.of(capacity),
@@ -35,8 +36,10 @@ fn parse_load(arguments: [Int?]) -> Load? {
       number_step: try ContactNumber.of(step),
     }
 
-    else => none
+    else => return none
   }
+
+  if load.sweeps <= max_sweeps(load.capacity / 10, load.number_step) { load } else { none }
 }
 
 fn run(load: Load) -> Outcome {

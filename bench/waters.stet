@@ -36,6 +36,16 @@ pub fn Waters.new(turnover: Size, number_step: ContactNumber) -> Waters {
   Waters { turnover, number_step, rng: random.new(1), kinds }
 }
 
+// How many sweeps there can be before a number comes round again, which is negative if even the
+// start needs too many. The first arrivals take nine turnovers of numbers, each sweep takes one,
+// and queries look up to nine ahead.
+pub fn max_sweeps(turnover: Size, number_step: ContactNumber) -> Int {
+  require turnover > 0
+
+  distinct_numbers = (1 << 32) >> number_step.trailing_zeros()
+  distinct_numbers / turnover - 18
+}
+
 // The contacts that are there when the day starts.
 pub fn Waters.first_arrivals(edit self) -> List<Event> {
   for _ in 0..9 * @turnover { @in_range.push(@next_number()) }
