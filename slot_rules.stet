@@ -103,6 +103,13 @@ spec fn Slots.fills_its_reach(self, first: Int, last: Int) -> Bool {
   }
 }
 
+// Whether each slot from this home to last has an entry with that home or an earlier one.
+pub spec fn Slots.has_no_stop_in(self, home: Int, last: Int) -> Bool {
+  0 <= home
+    and last < @marks.size
+    and every slot in home..=last { @marks[slot] != marks.empty and @home_at(slot) <= home }
+}
+
 // Whether this is what a search from this home looks for.
 spec fn Slots.matches(self, slot: Int, hash: Hash, home: Int) -> Bool {
   require 0 <= slot < @marks.size

@@ -115,6 +115,11 @@ pub inline fn Slots.find(self, hash: Hash) -> Size? {
   claim if result is some(slot) { slot < @homes + max_distance }
   claim if @is_valid() { result == @slot_of(hash) }
 
+  // It only goes on to another window if none of the slots so far would have stopped it.
+  claim before Slots<Item>.find_in_window(_, _, start, first) {
+    if @is_valid() { first == 0 or @has_no_stop_in(start, start + first) }
+  }
+
   home = hashes.home(hash, @homes)
 
   proof if @is_valid() { @matches_are_exact(hash) }
