@@ -58,12 +58,13 @@ These hold for every capacity and after any history of calls. The claims are in 
 - **Each stored distance is true.** It's judged by the whole hash that the entry was stored with, which the proofs keep track of and the built table doesn't.
 - **Refusals are exact, and leave the table as it was.** Only a new number is refused. That's `:full` exactly when `size` equals `capacity`. Otherwise it's `:distance_overflow` exactly when its home is in a stretch of homes whose own entries already take every slot from the first of them to 254 past the last. No arrangement would then have room for it. A removal that finds nothing changes nothing either.
 - **Probes don't lengthen with use.** Two tables with the same capacity and numbers have the same distance in every slot, whatever has come and gone. `distances` gives the mean and the greatest of those.
-- **`each` visits every contact once,** with the number that it was stored under, and visits nothing else.
+- **A search stops early.** It reads 32 slots at a time, and only goes on to the next 32 if it has passed no slot that's empty or whose entry is closer to home than its own would be.
+- **`each` visits every contact once,** with the number that it was stored under, and visits nothing else. It stops at its closure's first failure, and fails only then.
 - **No call panics,** so no index is out of range and no sum overflows.
-- **`insert`, `get`, `remove` and `distances` never allocate, and always finish.** The same is proved of `each`, for one closure that only counts.
+- **`insert`, `get`, `remove` and `distances` never allocate, and always finish.** The same is proved of `each`, for a closure that counts and one that searches.
 
 ### Where the proofs stop
-- The claims about `each` count the calls of `call_visit` (slots.stet), a one-line helper that calls your closure. That it does so, and that nothing else does, is only tested. They're proved with this project's closures, none of which can fail, and say nothing about what yours does.
+- The claims about `each` count the calls of `call_visit` (slots.stet), a one-line helper that calls your closure. It's proved to call it once with the same arguments, and to pass its failure on. That nothing else calls your closure, and that `each` fails with that same failure, is only tested. All of this is proved with this project's closures, and says nothing about what yours does.
 - A capacity's range is checked at run time, in your code, unless the compiler can prove it there. Making a table can run out of memory.
 - A few of the table's own checks still run, though they're proved never to fail.
 
@@ -71,6 +72,5 @@ These hold for every capacity and after any history of calls. The claims are in 
 - **The hash spreads numbers well.** The proofs allow any amount of crowding. Tests show a mean distance near 4.5 at 90% load, for the demo's traffic and for numbers that go up in even steps.
 - **A visit's order is scattered.** Tests replace the contacts at evenly spaced places in a visit, and copy them to a smaller table. Nothing is refused, though dropping just the first few again and again can double the mean distance for a while.
 - **The speed.** test/day.sh runs the built demo, and checks its answers, its distances and its time at full size.
-- **`each` stops at its closure's first failure,** and passes that on.
 
 The tests also compare the table with a plain list (model.tests), which is written from the spec and shares none of the claims' terms. They cover small tables, crowded ones, and runs of every length up to the last spare slot, with either size of slot. test/sweeps.sh runs the built benchmark on four loads, and compares its checksums with those from before the table was tuned.

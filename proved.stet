@@ -1,5 +1,6 @@
 // This file is only here for its proofs, and the package's users can't import it.
 import ./radar { Contact, ContactNumber, Table }
+import ./slots
 
 // `get` lends a place, so it can't have claims of its own.
 pub fn look_up(table: Table, number: ContactNumber) -> Contact? {
@@ -32,4 +33,43 @@ pub fn count_eastbound(table: Table) -> Int {
   var count = 0
   table.each((_, contact) => if contact.east_cm_per_s > 0 { count += 1 })
   count
+}
+
+pub data Found { number: ContactNumber }
+
+// This has the claims of `each` proved for a closure that can fail.
+pub fn find_eastbound(table: Table) -> ContactNumber? {
+  claim if result is some(number) {
+    table.get(number) is some(contact) and contact.east_cm_per_s > 0
+  }
+
+  claim never allocates
+  claim terminates
+
+  table.each((number, contact) => if contact.east_cm_per_s > 0 {
+    fail Found { number }
+  }) catch found {
+    return found.number
+  }
+
+  none
+}
+
+// The claims of `each` count this helper's calls. Each one is a call of the closure.
+pub fn calls_through_helper(
+  number: ContactNumber,
+  contact: Contact,
+) -> List<(ContactNumber, Contact)> {
+  claim result == [(number, contact)]
+
+  var calls = List<(ContactNumber, Contact)>()
+  slots.call_visit(number, contact, (given, item) => calls.push((given, item)))
+  calls
+}
+
+// The helper passes the closure's failure on.
+pub fn fails_through_helper(number: ContactNumber, contact: Contact) {
+  claim fails Found { number }
+
+  slots.call_visit(number, contact, (given, _) => fail Found { number: given })
 }

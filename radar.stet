@@ -140,6 +140,10 @@ pub fn Table.each<E>(self, visit: fn(ContactNumber, Contact) fails E) fails E {
     }
   }
 
+  // It stops at the first failure, and only then.
+  claim before slots.call_visit { not slots.call_visit failed }
+  claim fails == slots.call_visit failed
+
   @slots.each(visit)
 }
 

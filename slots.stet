@@ -57,6 +57,8 @@ pub fn Slots.each<Item: Plain, E>(self, visit: fn(u32, Item) fails E) fails E {
   }
 
   claim if succeeds and @is_valid() { @has_visited_all() }
+  claim before call_visit { not call_visit failed }
+  claim fails == call_visit failed
 
   span = @span()
   tour = Tour(@marks.size)
