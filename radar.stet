@@ -149,7 +149,7 @@ pub fn Table.each<E>(self, visit: fn(ContactNumber, Contact) fails E) fails E {
 
 // Measures how far the entries are from home, by reading every slot's byte.
 pub fn Table.distances(self) -> Distances {
-  claim every mark in @slots.marks { mark <= result.greatest + 1 }
+  claim result.greatest >= 0 and every mark in @slots.marks { mark <= result.greatest + 1 }
   claim result.greatest == 0 or any mark in @slots.marks { mark == result.greatest + 1 }
   claim identical(
     result.mean,
