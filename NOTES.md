@@ -4,6 +4,7 @@
 - **What does inserting a number that's already there do?** The spec doesn't say. It replaces that contact and returns the earlier one, and is never refused, since a radar reports the same contact on every sweep.
 - **What is "no room"?** We take it to mean that the table already holds as many contacts as it was made for. Runs of entries don't wrap around. They spill into a few hundred spare slots past the last home slot, and those don't count toward the capacity or the load.
 - **May probes start the day shorter than they end it?** We take the spec to say no. A hash that spreads consecutive numbers evenly made the benchmark about a tenth faster, with a mean distance of 2.5 in place of 4.5. But a newly filled table would be shorter still, so its probes would lengthen over the first sweeps. It isn't used.
+- **Must every pattern of numbers be spread well?** The spec leaves the hash to us, and it's tuned for numbers that go up by one. Steps of 65,535 give a mean distance of 21 in place of 4.5, and a few like it also do worse, though none that was tried is refused. A third round of mixing spreads them all, but makes the benchmark about 5% slower. It isn't used.
 
 ## Rules that must always hold
 1. Every lookup agrees with a plain list of the same contacts. No contact is lost, doubled, mixed up with another or brought back.

@@ -69,7 +69,7 @@ These hold for every capacity and after any history of calls. The claims are in 
 - A few of the table's own checks still run, though they're proved never to fail.
 
 ## What's only tested
-- **The hash spreads numbers well.** The proofs allow any amount of crowding. Tests show a mean distance near 4.5 at 90% load, for the demo's traffic and for numbers that go up in even steps.
+- **The hash spreads numbers well.** The proofs allow any amount of crowding. Tests show a mean distance near 4.5 at 90% load, for the demo's traffic and for numbers that go up in common steps, such as 1, 10 or 1,024. A few steps do worse. With 65,535 the mean is 21, though nothing is refused.
 - **A visit's order is scattered.** Tests replace the contacts at evenly spaced places in a visit, and copy them to a smaller table. Nothing is refused, though dropping just the first few again and again can double the mean distance for a while.
 - **The speed.** test/day.sh runs the built demo, and checks its answers, its distances and its time at full size.
 

@@ -13,7 +13,8 @@ pub const homes_for_half = 1 << 16
 const first_factor: u32 = 0x21f0_aaad
 const second_factor: u32 = 0x735a_2d97
 
-// Mixes the number twice, since one multiplication crowds numbers that go up in certain steps.
+// Mixes the number twice, since one multiplication crowds numbers that go up in many steps. Two
+// still crowd a few, such as 65,535, which the first fold turns into a constant low half.
 pub fn of(number: u32) -> Hash { fold(fold(number) *% first_factor) *% second_factor }
 
 // The number that has this hash.

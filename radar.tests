@@ -402,3 +402,14 @@ test "numbers that go up in even steps are spread like random ones" {
   for i in 0..90_000 { _ = table.insert(ContactNumber(i * step), contact_at(0)) }
   expect table.distances().mean < 5.5 and table.distances().greatest < 128
 }
+
+// These are the worst that a search of thousands of steps found. NOTES.md asks about them.
+test "steps that the hash spreads badly still fit, with room to spare" {
+  step = each(ContactNumber(65_535), 131_070, 262_140)
+  var table = Table(100_000)
+  for i in 0..90_000 {
+    expect table.insert(ContactNumber(i) *% step, contact_at(0)) is none
+  }
+
+  expect table.distances().mean < 22.0 and table.distances().greatest < 128
+}
