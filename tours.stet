@@ -17,7 +17,6 @@ pub fn Tour.new(count: Size) -> Tour {
 
   var tour = Tour { length: 2, stride: 1 }
   while tour.length < count {
-    invariant tour.stride > 0
     decreases (1 << 34) - tour.length
 
     tour = Tour { length: tour.length + tour.stride, stride: tour.length }

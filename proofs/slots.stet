@@ -57,6 +57,7 @@ pub proof fn Slots.after_insertion(
     }
   }
 
+  // These and the order are the four parts of being valid.
   prove @has_true_distances()
   prove @has_true_halves()
   prove @has_no_doubles()
@@ -212,9 +213,7 @@ proof fn Slots.is_no_further(self, other: Slots<Item>, slot: Int) {
     first = @first_with_home_of(slot)
 
     // The other table has to fit all of those in before this slot.
-    prove every at in first..=slot { first <= (other.slot_of(@keys[at]) else -1) < slot } by {
-      @finds_at(at, @keys[at])
-    }
+    prove every at in first..=slot { first <= (other.slot_of(@keys[at]) else -1) < slot }
 
     pigeonhole_in_range(@keys[first..=slot], hash => other.slot_of(hash) else -1, first, slot)
   }

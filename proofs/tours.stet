@@ -49,6 +49,7 @@ pub proof fn Tour.takes_turns(self, slot: Int) {
   }
 
   claim every other in 0..@length { other == slot or @turn_of(other) != @turn_of(slot) } by {
+    // A turn tells which slot it's at, so two slots can't share one.
     @comes_back_from_turn(slot)
     @comes_back_from_turn(other)
   }
@@ -58,6 +59,7 @@ proof fn Tour.comes_back_from_turn(self, slot: Int) {
   require 0 <= slot < @length
   claim @turn_of(slot) * @stride % @length == slot
 
+  // That many strides go round the circle this many times, and end at the slot.
   laps = slot * @laps_per_slot() - slot * @strides_per_slot() / @length * @stride
   has_remainder(@turn_of(slot) * @stride, @length, laps, slot)
 }
