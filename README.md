@@ -1,6 +1,6 @@
 # radar
 
-A Robin Hood hash table for a harbour radar's contacts, keyed by contact number. It takes all of its memory when it's made, and stays quick at 90% load however many contacts come and go, because removals leave no tombstones.
+A Robin Hood hash table for a harbour radar's contacts, keyed by contact number. It allocates all of its memory when it's made, and stays quick at 90% load however many contacts come and go, because removals leave no tombstones.
 
 Add it to a Stet program with `stet add DIR harbour/radar`, where DIR is this folder.
 
@@ -30,7 +30,9 @@ fn main() {
 | `distances()` | Returns the mean and the greatest distance from home. |
 | `size`, `capacity` | How many contacts it holds, and how many it has room for. |
 
-Leave about a tenth of the table free. It slows down as it fills, and one of 100,000 slots can refuse with `:distance_overflow` from about 99%. Larger ones do so a little earlier. The hash has no secret key, so someone who chooses the contact numbers could cause that refusal at any load.
+Leave about a tenth of the table free. It slows down as it fills, and one of 100,000 slots can refuse with `:distance_overflow` from about 98% over a day's traffic. Larger ones do so a little earlier. The hash has no secret key, so someone who chooses a few hundred contact numbers can cause that refusal at any load, for other contacts too.
+
+The system only backs the table's memory as it's first written. So a table that's too large for the memory that's free may be made without complaint, and run out as it fills.
 
 ## The demo
     stet build demo/main.stet -o tmp/day && tmp/day

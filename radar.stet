@@ -1,5 +1,5 @@
-// A Robin Hood hash table of radar contacts, keyed by contact number. It takes all of its memory
-// when it's made.
+// A Robin Hood hash table of radar contacts, keyed by contact number. It allocates all of its
+// memory when it's made.
 
 pub module
 
