@@ -1,20 +1,27 @@
 # Notes
 
 ## Open questions about the spec
-- **Can anyone outside choose contact numbers?** We assume not, since the radar gives them out. The hash has no secret key, and 308 chosen numbers in a table of 89,000 contacts got one honest arrival in 230 refused. If numbers come from transponders, `Table` should take a random key for its hash. That would make it much harder, but runs would only repeat with the same key.
-- **Should making a table claim its memory from the system at once?** It's allocated then, but only backed as it's first written, so a shortage may show later in the day. Writing to all of it in `Table.new` would move that to the start, and make an empty table cost as much as a full one.
-- **What does inserting a number that's already there do?** The spec doesn't say. It replaces that contact and returns the earlier one, and is never refused, since a radar reports the same contact on every sweep.
-- **What is "no room"?** We take it to mean that the table already holds as many contacts as it was made for. Runs of entries don't wrap around. They spill into a few hundred spare slots past the last home slot, and those don't count toward the capacity or the load.
-- **May probes start the day shorter than they end it?** We take the spec to say no. A hash that spreads consecutive numbers evenly made the benchmark about a tenth faster, with a mean distance of 2.5 in place of 4.5. But a newly filled table would be shorter still, so its probes would lengthen over the first sweeps. It isn't used.
-- **Must every pattern of numbers be spread well?** The spec leaves the hash to us, and it's tuned for numbers that go up by one. Steps of 65,535 give a mean distance of 21 in place of 4.5, and a few like it also do worse, though none that was tried is refused. A third round of mixing spreads them all, but makes the benchmark about 5% slower. It isn't used.
+None.
 
 ## Rules that must always hold
-1. Every lookup agrees with a plain list of the same contacts. No contact is lost, doubled, mixed up with another or brought back.
+1. Every lookup agrees with a plain list of the same contacts. No contact is doubled, mixed up with another or brought back, and none leaves unless it's removed or a closing reports it.
 2. Each stored distance is its entry's true distance from home.
 3. An insertion is refused only if there's no room or a distance byte would overflow, and then the table is left as it was.
-4. Probes don't lengthen as the day wears on. A removal leaves no tombstone, so the distances are those of a new table with the same contacts. Choosing contacts by their order in a visit doesn't crowd a table either.
+4. Probes don't lengthen as the day wears on. Neither a removal nor a closing leaves a tombstone, so the distances are those of a new table with the same contacts. Choosing contacts by their order in a visit, or in a closing's reports, doesn't crowd a table either.
 5. Once the table is made, nothing that it does allocates.
-6. With 100,000 slots kept 90% full, tens of millions of operations take seconds.
+6. With 100,000 slots kept 90% full, tens of millions of operations take seconds, and a closing takes a few milliseconds at most, even if every contact is lost.
+7. A closing does just what going once down a plain list would. No contact is skipped or moved twice. Each one that leaves is reported exactly once, and no other is.
+8. A contact's misses, and whether it was heard, stay its own, however other contacts come and go.
 
 ## Other rules
+- A contact is heard when an insertion stores it, new or replacing, which sets its misses to 0. Nothing else hears it.
+- A closing takes a length of 1 to 60,000 ms and an allowance of 0 to 100 misses. It leaves a contact that was heard since the last one as it is. It loses any other as silent if one more miss would be over the allowance, or else as out of range if coasting would take it outside an i32. The rest coast, and gain a miss.
+- Each step of coasting is rounded by itself, to the nearest centimetre with halves away from zero. So a slow contact doesn't move at all in short sweeps.
+- A closing is never refused, and its caller can't stop it or change the table meanwhile.
+- Inserting a number that's in use replaces its contact, and is never refused.
+- "No room" means that the size equals the capacity. The spare slots past the last home don't count.
 - If a table is full and a distance would overflow too, the refusal is `full`.
+- Probes may not start the day shorter than they end it. That rules out a hash that spreads consecutive numbers evenly.
+- The radar gives out the numbers, so the hash has no key.
+- A few odd steps of numbers, such as 65,535, may spread worse, so long as they fit.
+- A new table needn't claim its memory from the system at once.
