@@ -10,6 +10,7 @@ part proofs/radar
 import ./hashes { Hash }
 import ./marks { max_distance }
 import ./slots { Slots }
+import ./sweeps { just_heard }
 
 pub type ContactNumber = u32
 
@@ -58,8 +59,15 @@ pub simd fn Table.get(self, number: ContactNumber) -> edit Contact? {
   if @slots.find(hashes.of(number)) is some(slot) { @slots.items[slot] } else { none }
 }
 
-// Stores a contact. If its number was already in use, this replaces that contact and returns it,
-// and is never refused.
+// How many sweeps in a row have been closed without this contact being heard, or none if the number
+// isn't in the table.
+pub simd fn Table.misses(self, number: ContactNumber) -> Int? {
+  slot = try @slots.find(hashes.of(number))
+  sweeps.misses(@slots.ages[slot])
+}
+
+// Stores a contact, which counts as hearing it. If its number was already in use, this replaces
+// that contact and returns it, and is never refused.
 pub inline fn Table.insert(edit self, number: ContactNumber, contact: Contact) -> Contact?
     fails Refusal {
   claim if fails { identical(self, old self) }
@@ -80,6 +88,7 @@ pub inline fn Table.insert(edit self, number: ContactNumber, contact: Contact) -
   hash = hashes.of(number)
   if @slots.find(hash) is some(slot) {
     replaced = replace(edit @slots.items[slot], contact)
+    @slots.ages[slot] = just_heard
     proof @slots.after_edit(old @slots)
     return replaced
   }
@@ -103,7 +112,7 @@ pub inline fn Table.insert(edit self, number: ContactNumber, contact: Contact) -
   // displaced by one slot.
   @slots.shift_forward(slot, gap)
   spec pushed = @slots
-  @slots.fill(slot, slot - home, hash, contact)
+  @slots.fill(slot, slot - home, hash, contact, just_heard)
   @size += 1
   proof @slots.after_insertion(old @slots, pushed, slot, gap, hash, contact)
   proof @keeps_others(old self, number)

@@ -26,6 +26,7 @@ fn is_same(a: Table, b: Table) -> Bool {
     and a.slots.lows == b.slots.lows
     and a.slots.highs == b.slots.highs
     and a.slots.items == b.slots.items
+    and a.slots.ages == b.slots.ages
 }
 
 // A table and a plain list that take the same steps, and have to give the same answers.
@@ -99,6 +100,15 @@ test "a contact is found by its number, and can be replaced or changed in place"
   expect table.insert(7, contact_at(2)) == contact_at(1)
   if edit table.get(7) is some(contact) { contact.east_cm += 1 }
   expect table.get(7) == contact_at(3) and table.size == 1
+}
+
+test "a contact starts with no misses, and a number that isn't there has none to give" {
+  var table = Table(each(1, 100_000))
+  expect table.misses(7) is none
+  expect table.insert(7, contact_at(1)) is none
+  expect table.misses(7) == 0 and table.misses(8) is none
+  _ = table.remove(7)
+  expect table.misses(7) is none
 }
 
 test "no number is reserved for empty slots" {

@@ -157,12 +157,14 @@ pub spec fn Slots.has_filled(
   filled: Int,
   hash: Hash,
   item: Item,
+  age: Age,
 ) -> Bool {
   require @homes == earlier.homes, 0 <= filled < @marks.size
 
   @holds(filled, hash)
     and @has_halves_of(filled, hash)
     and identical(@items[filled], item)
+    and @ages[filled] == age
     and every slot in 0..@marks.size {
       slot == filled or (@marks[slot] == earlier.marks[slot] and @has_entry_of(earlier, slot, slot))
     }
@@ -185,6 +187,7 @@ spec fn Slots.has_entry_of(self, earlier: Slots<Item>, from: Int, to: Int) -> Bo
     and @lows[to] == earlier.lows[from]
     and (not stores_highs(@homes) or @highs[to] == earlier.highs[from])
     and identical(@items[to], earlier.items[from])
+    and @ages[to] == earlier.ages[from]
 }
 
 spec fn moved(keys: [Hash], from: Int, to: Int, count: Int) -> [Hash] {

@@ -6,6 +6,7 @@ import masks
 import ./hashes { Hash }
 import ./marks { Mark, max_distance, window_size }
 import ./rows { Part, row_size }
+import ./sweeps { Age, just_heard }
 import ./tours { Tour }
 
 // A slot is the same position in each of the lists, and the rest of it only means something while
@@ -17,6 +18,7 @@ pub type Slots<Item: Plain> {
   pub readonly lows: List<u16>,
   pub readonly highs: List<u16>,
   pub items: List<Item>,
+  pub ages: List<Age>,
   // The whole hash that each entry was stored with. Claims judge the marks and the halves by this,
   // since a hash that's worked out from a mark would agree with that mark even if it was wrong.
   pub readonly keys: ProofOnly<List<Hash>>,
@@ -25,7 +27,8 @@ pub type Slots<Item: Plain> {
     marks.size == homes + spare_slots,
     lows.size == marks.size,
     highs.size == if stores_highs(homes) { marks.size } else { 0 },
-    items.size == marks.size
+    items.size == marks.size,
+    ages.size == marks.size
   claim @keys.size == @marks.size
 
 // The last run ends within `max_distance + 1` slots of the last home. After that there's room for a
@@ -46,6 +49,7 @@ pub fn Slots.new(homes: Int, unused: Item) -> Slots<Item> {
     lows: List.filled(count, u16(0)),
     highs: List.filled(if stores_highs(homes) { count } else { 0 }, u16(0)),
     items: List.filled(count, unused),
+    ages: List.filled(count, just_heard),
     keys: proof_only(range_list(0, count).map(_ => Hash(0))),
   }
 }
@@ -99,15 +103,16 @@ inline fn Slots.hash_at(self, slot: Size, span: hashes.Span?) -> Hash {
   hashes.from_home(u32.wrap(slot + 1 - @marks[slot]), known, @lows[slot])
 }
 
-pub inline fn Slots.fill(edit self, slot: Size, distance: Int, hash: Hash, item: Item) {
+pub inline fn Slots.fill(edit self, slot: Size, distance: Int, hash: Hash, item: Item, age: Age) {
   require slot < @marks.size, 0 <= distance <= max_distance
-  claim @homes == old @homes and @has_filled(old self, slot, hash, item)
+  claim @homes == old @homes and @has_filled(old self, slot, hash, item, age)
   claim @marks[slot] == distance + 1
 
   @marks[slot] = marks.at_distance(distance)
   @lows[slot] = hashes.low_half(hash)
   if stores_highs(@homes) { @highs[slot] = hashes.high_half(hash) }
   @items[slot] = item
+  @ages[slot] = age
   @keys = proof_only(@keys.with_item_at(slot, hash))
 }
 
@@ -219,6 +224,7 @@ inline fn Slots.move_row(edit self, from: Size, to: Size) {
   rows.move_row(edit @lows, from, to)
   if stores_highs(@homes) { rows.move_row(edit @highs, from, to) }
   rows.move_row(edit @items, from, to)
+  rows.move_row(edit @ages, from, to)
   @keys = proof_only(moved(@keys, from, to, row_size))
 }
 
@@ -229,5 +235,6 @@ inline fn Slots.move_part(edit self, from: Size, to: Size, count: Part) {
   rows.move_part(edit @lows, from, to, count)
   if stores_highs(@homes) { rows.move_part(edit @highs, from, to, count) }
   rows.move_part(edit @items, from, to, count)
+  rows.move_part(edit @ages, from, to, count)
   @keys = proof_only(moved(@keys, from, to, count))
 }

@@ -36,7 +36,7 @@ pub proof fn Slots.after_insertion(
   require every passed in home..slot { before.marks[passed] > passed - home }
   require before.marks[gap] == marks.empty, marks.can_move(before.marks, slot, gap)
   require pushed.has_pushed(before, slot, gap)
-  require @has_filled(pushed, slot, hash, item), @marks[slot] == slot - home + 1
+  require @has_filled(pushed, slot, hash, item, just_heard), @marks[slot] == slot - home + 1
 
   claim @is_valid()
   claim marks.occupied(@marks) == marks.occupied(before.marks) + 1
