@@ -1,8 +1,8 @@
 // A plain list of contacts, written from the spec's words, for the table to be compared with. It
 // calls nothing of the table's. The spec leaves the hash open, so it's told each number's home.
-import ./radar { Contact, Refusal }
+import ./radar { Contact, Refusal, Tally }
 
-pub data Entry { number: u32, home: Int, contact: Contact }
+pub data Entry { number: u32, home: Int, contact: Contact, is_heard: Bool = true, misses: Int = 0 }
 pub data Placement { slot: Int, distance: Int }
 pub data Model { capacity: Int, entries: List<Entry> = [] }
 
@@ -10,9 +10,13 @@ pub fn Model.get(self, number: u32) -> Contact? {
   @entries.first_where(entry => entry.number == number)?.contact
 }
 
+pub fn Model.misses(self, number: u32) -> Int? {
+  @entries.first_where(entry => entry.number == number)?.misses
+}
+
 pub fn Model.insert(edit self, entry: Entry) -> Contact? fails Refusal {
   if edit @entries.first_where(other => other.number == entry.number) is some(existing) {
-    return replace(edit existing.contact, entry.contact)
+    return replace(edit existing, entry).contact
   }
 
   if @entries.size == @capacity { fail :full }
@@ -27,6 +31,34 @@ pub fn Model.insert(edit self, entry: Entry) -> Contact? fails Refusal {
 pub fn Model.remove(edit self, number: u32) -> Contact? {
   position = try @entries.find_where(entry => entry.number == number)
   @entries.remove(position).contact
+}
+
+pub fn Model.close_sweep(edit self, length_ms: Int, allowance: Int) -> Tally {
+  var kept = List<Entry>(), tally = Tally { heard: 0, coasted: 0, lost: 0 }
+  for entry in @entries {
+    east = entry.contact.east_cm + travel(entry.contact.east_cm_per_s, length_ms)
+    north = entry.contact.north_cm + travel(entry.contact.north_cm_per_s, length_ms)
+    if entry.is_heard {
+      kept.push(Entry { ..entry, is_heard: false })
+      tally.heard += 1
+    } else if entry.misses + 1 > allowance {
+      tally.lost += 1
+    } else if min(east, north) < -2_147_483_648 or max(east, north) > 2_147_483_647 {
+      tally.lost += 1
+    } else {
+      contact = Contact { ..entry.contact, east_cm: i32(east), north_cm: i32(north) }
+      kept.push(Entry { ..entry, contact, misses: entry.misses + 1 })
+      tally.coasted += 1
+    }
+  }
+
+  @entries = kept
+  tally
+}
+
+// A float holds the product and any half exactly, and `round` takes halves away from zero.
+fn travel(speed: Int, length_ms: Int) -> Int {
+  (F64(speed * length_ms) / 1000.0).round().to_int() else panic("it's under two million")
 }
 
 pub fn Model.placements(self) -> List<Placement> { layout(@entries.map(entry => entry.home)) }

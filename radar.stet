@@ -7,10 +7,11 @@ must not panic
 
 part proofs/radar
 
+import ./closing
 import ./hashes { Hash }
 import ./marks { max_distance }
 import ./slots { Slots }
-import ./sweeps { just_heard }
+import ./sweeps { Sweep, just_heard }
 
 pub type ContactNumber = u32
 
@@ -22,6 +23,10 @@ pub data Contact { east_cm: i32, north_cm: i32, east_cm_per_s: i16, north_cm_per
 
 // How many slots a table's entries are from home. Both are 0 if it's empty.
 pub data Distances { mean: F64, greatest: Int }
+
+pub type SweepMs = sweeps.SweepMs
+pub type Allowance = sweeps.Allowance
+pub type Tally = closing.Tally
 
 pub type Refusal =
   | full               // The table holds as many contacts as its capacity.
@@ -136,6 +141,15 @@ pub inline fn Table.remove(edit self, number: ContactNumber) -> Contact? {
   @size -= 1
   proof @keeps_others(old self, number)
   removed
+}
+
+// Ends a sweep. A contact that was heard in it stays as it is. Any other coasts along its course
+// and gains a miss, unless that would take it over the allowance or out of range, and then it's
+// lost.
+pub fn Table.close_sweep(edit self, length_ms: SweepMs, allowance: Allowance) -> Tally {
+  tally = closing.apply(edit @slots, Sweep { length_ms, allowance })
+  @size -= tally.lost
+  tally
 }
 
 // Calls visit with each contact and its number, in an order that's scattered over the table. It

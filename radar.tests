@@ -39,7 +39,10 @@ fn Pair.new(capacity: Capacity) -> Pair {
 // Every call stores a different contact, so that a stale or misplaced one shows.
 fn Pair.insert(edit self, number: ContactNumber) -> Refusal? {
   @inserts += 1
-  contact = contact_at(@inserts)
+  @store(number, contact_at(@inserts))
+}
+
+fn Pair.store(edit self, number: ContactNumber, contact: Contact) -> Refusal? {
   entry = Entry { number, home: home_of(number, @table.capacity), contact }
   replaced = @model.insert(entry) catch expected {
     before = copy @table
@@ -64,7 +67,21 @@ fn Pair.remove(edit self, number: ContactNumber) {
   expect @table.get(number) is none
 }
 
-fn Pair.look_up(self, number: ContactNumber) { expect @table.get(number) == @model.get(number) }
+fn Pair.look_up(self, number: ContactNumber) {
+  expect @table.get(number) == @model.get(number)
+  expect @table.misses(number) == @model.misses(number)
+}
+
+fn Pair.change(edit self, number: ContactNumber, east_cm: i32) {
+  if edit @table.get(number) is some(contact) { contact.east_cm = east_cm }
+  for edit entry in @model.entries {
+    if entry.number == number { entry.contact.east_cm = east_cm }
+  }
+}
+
+fn Pair.close_sweep(edit self, length_ms: SweepMs, allowance: Allowance) {
+  expect @table.close_sweep(length_ms, allowance) == @model.close_sweep(length_ms, allowance)
+}
 
 // This goes by the slot's contact. A number that was worked out from its mark would always agree
 // with it.
@@ -76,7 +93,9 @@ fn Pair.number_at(self, slot: Size) -> ContactNumber {
 
 fn Pair.compare(self) {
   expect @table.size == @model.entries.size
-  for entry in @model.entries { expect @table.get(entry.number) == entry.contact }
+  for entry in @model.entries {
+    expect @table.get(entry.number) == entry.contact and @table.misses(entry.number) == entry.misses
+  }
 
   var visited = List<(ContactNumber, Contact)>()
   @table.each((number, contact) => visited.push((number, contact)))
@@ -353,7 +372,12 @@ test "a small table agrees with a plain list" (capacity: SmallCapacity, steps: L
 
 // Generated steps are too few to make long runs or to overflow a distance. These numbers have their
 // homes in one stretch of the table, which is nearly always over its limit if it's narrow.
-fn compare_when_crowded(edit rng: random.Rng, capacity: Capacity, first_home: Int, width: Int) {
+fn crowded_numbers(
+  edit rng: random.Rng,
+  capacity: Capacity,
+  first_home: Int,
+  width: Int,
+) -> List<ContactNumber> {
   var numbers = List<ContactNumber>()
   while numbers.size < 400 {
     hash = rng.between((first_home << 32) / capacity, ((first_home + width) << 32) / capacity - 1)
@@ -361,6 +385,11 @@ fn compare_when_crowded(edit rng: random.Rng, capacity: Capacity, first_home: In
     if 0 <= home_of(number, capacity) - first_home < width { numbers.push(number) }
   }
 
+  numbers
+}
+
+fn compare_when_crowded(edit rng: random.Rng, capacity: Capacity, first_home: Int, width: Int) {
+  numbers = crowded_numbers(edit rng, capacity, first_home, width)
   var pair = Pair(capacity)
   for number in numbers[..320] { _ = pair.insert(number) }
   for step in 0..300 {
@@ -399,6 +428,55 @@ test "a large table that's crowded into its spare slots agrees with a plain list
   width = rng.choice([1, 4, 40, 200]) else panic("the list isn't empty")
   capacity = rng.between(hashes.homes_for_half, 100_000)
   compare_when_crowded(edit rng, capacity, capacity - width, width)
+}
+
+// Some contacts start near an edge, and a few sweeps take them past it. Each has its own north
+// speed, so that no two are ever the same.
+fn Pair.hear(edit self, edit rng: random.Rng, number: ContactNumber) {
+  @inserts += 1
+  edges = [0, 0, 0, i32.min_value() + 20_000, i32.max_value() - 20_000]
+  _ = @store(number, Contact {
+    east_cm: edges[rng.below(edges.size)],
+    north_cm: edges[rng.below(edges.size)],
+    east_cm_per_s: i16(rng.between(-2_000, 2_000)),
+    north_cm_per_s: i16(if rng.below(2) == 0 { @inserts } else { -@inserts }),
+  })
+}
+
+// Each sweep hears its own share of the numbers, from none to all, so that a closing can lose
+// anything from one entry of a run to the whole table.
+fn compare_over_sweeps(edit rng: random.Rng, capacity: Capacity, numbers: [ContactNumber]) {
+  var pair = Pair(capacity)
+  for sweep in 0..8 {
+    tenths_heard = if sweep == 0 { 10 } else { rng.between(0, 10) }
+    for number in numbers {
+      if rng.below(10) < tenths_heard { pair.hear(edit rng, number) }
+      other = numbers[rng.below(numbers.size)]
+      match rng.below(20) {
+        0 => pair.remove(other)
+        1 => pair.change(other, i32(rng.between(-1_000, 1_000)))
+        else => pair.look_up(other)
+      }
+    }
+
+    pair.close_sweep(rng.between(1, 20_000), rng.between(0, 3))
+    pair.compare()
+  }
+}
+
+test "closings of a small table agree with a plain list" (capacity: SmallCapacity, seed: u32) {
+  var rng = random.new(seed)
+  compare_over_sweeps(edit rng, capacity, List.filled_by(16, i => seed +% ContactNumber(i)))
+}
+
+test "closings of a crowded table agree with a plain list" (seed: u32) {
+  set_time_limit(120s)
+  var rng = random.new(seed)
+  capacity = [320, hashes.homes_for_half + 3][rng.below(2)]
+  width = [1, 4, 40, 200, 320][rng.below(5)]
+  first_home = [0, capacity - width][rng.below(2)]
+  numbers = crowded_numbers(edit rng, capacity, first_home, width)
+  compare_over_sweeps(edit rng, capacity, numbers)
 }
 
 test "every number has a home in the table" (number: ContactNumber, capacity: Capacity) {

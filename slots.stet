@@ -216,6 +216,31 @@ pub inline fn Slots.shift_back(edit self, start: Size) {
   }
 }
 
+// This and `settle` are the steps of a pass that goes through the slots in order, and drops some of
+// their entries. Searches only work again once it has reached the end.
+pub inline fn Slots.vacate(edit self, slot: Size) {
+  require slot < @marks.size
+
+  @marks[slot] = marks.empty
+}
+
+// Gives an entry a new item and age, and moves it back to its home or to first_free, whichever is
+// later. The slots from first_free up to it have to be empty. Returns its new slot.
+pub inline fn Slots.settle(edit self, slot: Size, first_free: Size, item: Item, age: Age) -> Size {
+  require first_free <= slot < @marks.size and @marks[slot] != marks.empty
+
+  distance = Int(@marks[slot]) - 1
+  to = max(slot - distance, first_free)
+  @marks[slot] = marks.empty
+  @marks[to] = marks.at_distance(distance - (slot - to))
+  @lows[to] = @lows[slot]
+  if stores_highs(@homes) { @highs[to] = @highs[slot] }
+  @items[to] = item
+  @ages[to] = age
+  @keys = proof_only(@keys.with_item_at(to, @keys[slot]))
+  to
+}
+
 // This and move_part move all of an entry but its mark.
 inline fn Slots.move_row(edit self, from: Size, to: Size) {
   require from + 2 * row_size <= @marks.size, to + 2 * row_size <= @marks.size
