@@ -1,6 +1,6 @@
 // A plain list of contacts, written from the spec's words, for the table to be compared with. It
 // calls nothing of the table's. The spec leaves the hash open, so it's told each number's home.
-import ./radar { Contact, Refusal, Tally }
+import ./radar { Contact, Loss, Refusal, Tally }
 
 pub data Entry { number: u32, home: Int, contact: Contact, is_heard: Bool = true, misses: Int = 0 }
 pub data Placement { slot: Int, distance: Int }
@@ -33,7 +33,12 @@ pub fn Model.remove(edit self, number: u32) -> Contact? {
   @entries.remove(position).contact
 }
 
-pub fn Model.close_sweep(edit self, length_ms: Int, allowance: Int) -> Tally {
+pub fn Model.close_sweep(
+  edit self,
+  length_ms: Int,
+  allowance: Int,
+  report: fn(u32, Loss, Contact),
+) -> Tally {
   var kept = List<Entry>(), tally = Tally { heard: 0, coasted: 0, lost: 0 }
   for entry in @entries {
     east = entry.contact.east_cm + travel(entry.contact.east_cm_per_s, length_ms)
@@ -42,8 +47,10 @@ pub fn Model.close_sweep(edit self, length_ms: Int, allowance: Int) -> Tally {
       kept.push(Entry { ..entry, is_heard: false })
       tally.heard += 1
     } else if entry.misses + 1 > allowance {
+      report(entry.number, :silent, entry.contact)
       tally.lost += 1
     } else if min(east, north) < -2_147_483_648 or max(east, north) > 2_147_483_647 {
+      report(entry.number, :out_of_range, entry.contact)
       tally.lost += 1
     } else {
       contact = Contact { ..entry.contact, east_cm: i32(east), north_cm: i32(north) }

@@ -26,6 +26,7 @@ pub data Distances { mean: F64, greatest: Int }
 
 pub type SweepMs = sweeps.SweepMs
 pub type Allowance = sweeps.Allowance
+pub type Loss = sweeps.Loss
 pub type Tally = closing.Tally
 
 pub type Refusal =
@@ -146,8 +147,17 @@ pub inline fn Table.remove(edit self, number: ContactNumber) -> Contact? {
 // Ends a sweep. A contact that was heard in it stays as it is. Any other coasts along its course
 // and gains a miss, unless that would take it over the allowance or out of range, and then it's
 // lost.
-pub fn Table.close_sweep(edit self, length_ms: SweepMs, allowance: Allowance) -> Tally {
-  tally = closing.apply(edit @slots, Sweep { length_ms, allowance })
+//
+// `report` is given each lost contact as it was before this closing, in a scattered order.
+pub fn Table.close_sweep(
+  edit self,
+  length_ms: SweepMs,
+  allowance: Allowance,
+  report: fn(ContactNumber, Loss, Contact),
+) -> Tally {
+  sweep = Sweep { length_ms, allowance }
+  closing.report_losses(@slots, sweep, report)
+  tally = closing.apply(edit @slots, sweep)
   @size -= tally.lost
   tally
 }

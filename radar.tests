@@ -80,7 +80,19 @@ fn Pair.change(edit self, number: ContactNumber, east_cm: i32) {
 }
 
 fn Pair.close_sweep(edit self, length_ms: SweepMs, allowance: Allowance) {
-  expect @table.close_sweep(length_ms, allowance) == @model.close_sweep(length_ms, allowance)
+  var reported = List<(ContactNumber, Loss, Contact)>(), listed = copy reported
+  tally = @table.close_sweep(
+    length_ms,
+    allowance,
+    (number, loss, contact) => reported.push((number, loss, contact)),
+  )
+  expected = @model.close_sweep(
+    length_ms,
+    allowance,
+    (number, loss, contact) => listed.push((number, loss, contact)),
+  )
+  expect tally == expected
+  expect reported.sorted_by(report => report.0) == listed.sorted_by(report => report.0)
 }
 
 // This goes by the slot's contact. A number that was worked out from its mark would always agree
@@ -351,6 +363,18 @@ test "choosing contacts by their places in a visit doesn't crowd a table" (seed:
     harbour.turn_over(chosen)
     expect harbour.table.distances().mean < 20.0
   }
+}
+
+// A program with fixed memory may only have room to deal with some of the reports.
+test "the first thousand contacts that a closing reports don't crowd a table" {
+  var harbour = Harbour(100_000, 0), remembered = Table(2_000), reported = List<ContactNumber>()
+  for _ in 0..2 {
+    _ = harbour.table.close_sweep(2_500, 0, (number, _, _) => reported.push(number))
+  }
+
+  expect reported.size == 90_000
+  for number in reported[..1_000] { expect remembered.insert(number, contact_at(0)) is none }
+  expect remembered.distances().mean < 1.0
 }
 
 type SmallCapacity = Int where 1 <= it <= 12

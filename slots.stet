@@ -89,12 +89,12 @@ pub inline fn call_visit<Item: Plain, E>(number: u32, item: Item, visit: fn(u32,
 }
 
 // This is none if the slots have both halves, and so don't need it.
-fn Slots.span(self) -> hashes.Span? {
+pub fn Slots.span(self) -> hashes.Span? {
   if stores_highs(@homes) { none } else { hashes.span(@homes) }
 }
 
 // Works out an entry's whole hash from what its slot stores.
-inline fn Slots.hash_at(self, slot: Size, span: hashes.Span?) -> Hash {
+pub inline fn Slots.hash_at(self, slot: Size, span: hashes.Span?) -> Hash {
   require slot < @marks.size and @marks[slot] != marks.empty
   claim if @is_valid() and span == @span() { result == @keys[slot] }
 
