@@ -17,6 +17,7 @@ pub fn change_in_place(edit table: Table, number: ContactNumber, changed: Contac
     other == number or table.get(other) == (old table).get(other)
   }
 
+  claim every any_number: ContactNumber { table.has_hearing_of(old table, any_number) }
   claim table.size == old table.size and table.capacity == old table.capacity
   claim never allocates
   claim terminates

@@ -68,8 +68,23 @@ pub simd fn Table.get(self, number: ContactNumber) -> edit Contact? {
 // How many sweeps in a row have been closed without this contact being heard, or none if the number
 // isn't in the table.
 pub simd fn Table.misses(self, number: ContactNumber) -> Int? {
+  claim (result is none) == (@get(number) is none)
+  claim if result is some(count) { 0 <= count <= 100 and (count == 0 or not @was_heard(number)) }
+  claim never allocates
+  claim terminates
+
   slot = try @slots.find(hashes.of(number))
   sweeps.misses(@slots.ages[slot])
+}
+
+// Whether an insertion has stored this contact since the last closing.
+pub spec fn Table.was_heard(self, number: ContactNumber) -> Bool {
+  @slots.age_for(hashes.of(number)) == just_heard
+}
+
+// Whether this number's misses, and whether it was heard, are the same in both tables.
+pub spec fn Table.has_hearing_of(self, earlier: Table, number: ContactNumber) -> Bool {
+  @misses(number) == earlier.misses(number) and @was_heard(number) == earlier.was_heard(number)
 }
 
 // Stores a contact, which counts as hearing it. If its number was already in use, this replaces
@@ -88,6 +103,8 @@ pub inline fn Table.insert(edit self, number: ContactNumber, contact: Contact) -
   }
 
   claim every other: ContactNumber { other == number or @get(other) == (old self).get(other) }
+  claim if succeeds { @was_heard(number) and @misses(number) == 0 }
+  claim every other: ContactNumber { other == number or @has_hearing_of(old self, other) }
   claim never allocates
   claim terminates
 
@@ -96,6 +113,7 @@ pub inline fn Table.insert(edit self, number: ContactNumber, contact: Contact) -
     replaced = replace(edit @slots.items[slot], contact)
     @slots.ages[slot] = just_heard
     proof @slots.after_edit(old @slots)
+    proof @keeps_others(old self, number)
     return replaced
   }
 
@@ -132,6 +150,7 @@ pub inline fn Table.remove(edit self, number: ContactNumber) -> Contact? {
   claim result == old @get(number) and @get(number) is none
   claim @size == old @size - if result is none { 0 } else { 1 }
   claim every other: ContactNumber { other == number or @get(other) == (old self).get(other) }
+  claim every other: ContactNumber { other == number or @has_hearing_of(old self, other) }
   claim never allocates
   claim terminates
 

@@ -64,6 +64,15 @@ pub spec fn Slots.item_for(self, hash: Hash) -> Item? {
   if @slot_of(hash) is some(slot) { @items[slot] } else { none }
 }
 
+pub spec fn Slots.age_for(self, hash: Hash) -> Age? {
+  if @slot_of(hash) is some(slot) { @ages[slot] } else { none }
+}
+
+// Whether this hash has the same item and age in both, or is in neither.
+pub spec fn Slots.agrees_on(self, earlier: Slots<Item>, hash: Hash) -> Bool {
+  identical(@item_for(hash), earlier.item_for(hash)) and @age_for(hash) == earlier.age_for(hash)
+}
+
 // Whether each entry has been visited once, and no other number has.
 pub spec fn Slots.has_visited_all(self) -> Bool {
   every number: u32 {

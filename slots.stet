@@ -96,10 +96,11 @@ pub fn Slots.span(self) -> hashes.Span? {
 // Works out an entry's whole hash from what its slot stores.
 pub inline fn Slots.hash_at(self, slot: Size, span: hashes.Span?) -> Hash {
   require slot < @marks.size and @marks[slot] != marks.empty
-  claim if @is_valid() and span == @span() { result == @keys[slot] }
+  proved require span == @span()
+  claim if @is_valid() { result == @keys[slot] }
 
   known = span else return hashes.from_halves(@highs[slot], @lows[slot])
-  proof if span == @span() { hashes.comes_back_from_home(@keys[slot], @homes) }
+  proof hashes.comes_back_from_home(@keys[slot], @homes)
   hashes.from_home(u32.wrap(slot + 1 - @marks[slot]), known, @lows[slot])
 }
 

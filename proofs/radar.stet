@@ -4,11 +4,15 @@ part of radar
 
 proof fn Table.keeps_others(self, before: Table, number: ContactNumber) {
   require every hash: Hash {
-    hash == hashes.of(number) or @slots.item_for(hash) == before.slots.item_for(hash)
+    hash == hashes.of(number) or @slots.agrees_on(before.slots, hash)
   }
 
   claim @get(number) == @slots.item_for(hashes.of(number))
   claim every other: ContactNumber { other == number or @get(other) == before.get(other) } by {
+    hashes.number_comes_back(number)
+  }
+
+  claim every other: ContactNumber { other == number or @has_hearing_of(before, other) } by {
     hashes.number_comes_back(number)
   }
 }
@@ -26,12 +30,15 @@ internal proof fn Table.after_edit(self, before: Table, number: ContactNumber) {
   require @capacity == before.capacity,
     @slots.marks == before.slots.marks,
     @slots.keys == before.slots.keys
-  require @slots.lows == before.slots.lows, @slots.highs == before.slots.highs
+  require @slots.lows == before.slots.lows,
+    @slots.highs == before.slots.highs,
+    @slots.ages == before.slots.ages
   require every slot, contact in @slots.items {
     before.slots.holds(slot, hashes.of(number)) or contact == before.slots.items[slot]
   }
 
   claim every other: ContactNumber { other == number or @get(other) == before.get(other) }
+  claim every any_number: ContactNumber { @has_hearing_of(before, any_number) }
 
   @slots.after_edit(before.slots)
   @keeps_others(before, number)

@@ -40,10 +40,8 @@ pub proof fn Slots.after_insertion(
 
   claim @is_valid()
   claim marks.occupied(@marks) == marks.occupied(before.marks) + 1
-  claim identical(@item_for(hash), some(item))
-  claim every other: Hash {
-    other == hash or identical(@item_for(other), before.item_for(other))
-  }
+  claim identical(@item_for(hash), some(item)) and @age_for(hash) == just_heard
+  claim every other: Hash { other == hash or @agrees_on(before, other) }
 
   prove every at in 0..@marks.size {
     if at != slot {
@@ -68,9 +66,7 @@ pub proof fn Slots.after_insertion(
   // The gap is the only slot that has been filled.
   marks.one_more_occupied(before.marks, @marks, gap)
 
-  prove every other: Hash {
-    other == hash or identical(@item_for(other), before.item_for(other))
-  } by {
+  prove every other: Hash { other == hash or @agrees_on(before, other) } by {
     if before.slot_of(other) is some(at) {
       @finds_at(if slot <= at < gap { at + 1 } else { at }, other)
     }
@@ -87,9 +83,7 @@ pub proof fn Slots.after_removal(self, before: Slots<Item>, slot: Int, hash: Has
   claim @is_valid()
   claim marks.occupied(@marks) == marks.occupied(before.marks) - 1
   claim @slot_of(hash) is none
-  claim every other: Hash {
-    other == hash or identical(@item_for(other), before.item_for(other))
-  }
+  claim every other: Hash { other == hash or @agrees_on(before, other) }
 
   prove every at in 0..@marks.size {
     @marks[at]
@@ -116,9 +110,7 @@ pub proof fn Slots.after_removal(self, before: Slots<Item>, slot: Int, hash: Has
   prove @is_in_order()
 
   marks.one_more_occupied(@marks, before.marks, end)
-  prove every other: Hash {
-    other == hash or identical(@item_for(other), before.item_for(other))
-  } by {
+  prove every other: Hash { other == hash or @agrees_on(before, other) } by {
     if before.slot_of(other) is some(at) and other != hash {
       @finds_at(if slot < at <= end { at - 1 } else { at }, other)
     }
