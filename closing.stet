@@ -1,10 +1,10 @@
 // Closes a sweep over all of a table's slots.
 
-import ./hashes
+import ./hashes { Hash }
 import ./marks
 import ./radar { Contact, ContactNumber }
 import ./slots { Slots }
-import ./sweeps { Loss, Sweep }
+import ./sweeps { Fate, Loss, Sweep }
 import ./tours { Tour }
 
 // What a closing did with the contacts. These add up to the table's size before it.
@@ -34,8 +34,31 @@ pub fn report_losses(
 // Gives each entry its fate, in one pass. Those that stay move back over those that are lost, so no
 // entry moves twice. Removing the lost ones one by one would shift the rest of a run for each.
 pub fn apply(edit entries: Slots<Contact>, sweep: Sweep) -> Tally {
-  var heard = 0, coasted = 0, lost = 0, first_free: Size = 0
+  spec before = old entries
+  proved require entries.is_valid()
+  claim entries.homes == before.homes and entries.is_valid()
+  claim every hash: Hash { has_met_fate(entries, before, sweep, hash) }
+  claim is_tally_of(result, before, sweep, before.marks.size)
+  claim marks.occupied(entries.marks) == marks.occupied(before.marks) - result.lost
+  claim result.heard + result.coasted + result.lost == marks.occupied(before.marks)
+
+  proof entries.before_pass()
+  var heard: Size = 0, coasted: Size = 0, lost: Size = 0, first_free: Size = 0
   for slot in 0..entries.marks.size {
+    invariant entries.homes == before.homes and entries.is_same_from(before, slot)
+    invariant entries.is_valid_around(first_free, slot)
+    invariant every hash: Hash {
+      if before.slot_of(hash) is some(at) and at < slot {
+        has_met_fate(entries, before, sweep, hash)
+      } else {
+        entries.agrees_on(before, hash)
+      }
+    }
+
+    invariant is_tally_of(Tally { heard, coasted, lost }, before, sweep, slot)
+    invariant marks.occupied(entries.marks) == marks.occupied(before.marks) - lost
+    invariant heard + coasted + lost == marks.occupied(before.marks[..slot])
+
     if entries.marks[slot] == marks.empty { continue }
     contact = entries.items[slot]
     age = entries.ages[slot]
@@ -51,11 +74,45 @@ pub fn apply(edit entries: Slots<Contact>, sweep: Sweep) -> Tally {
       }
 
       :lost(_) => {
-        entries.vacate(slot)
+        entries.vacate(slot, proof_only(first_free))
         lost += 1
       }
     }
   }
 
+  proof entries.after_pass(first_free)
   Tally { heard, coasted, lost }
+}
+
+// This is none for an empty slot.
+pub spec fn fate_at(entries: Slots<Contact>, sweep: Sweep, slot: Int) -> Fate? {
+  if 0 <= slot < entries.marks.size and entries.marks[slot] != marks.empty {
+    sweep.fate(entries.items[slot], entries.ages[slot])
+  } else {
+    none
+  }
+}
+
+pub spec fn has_met_fate(
+  entries: Slots<Contact>,
+  before: Slots<Contact>,
+  sweep: Sweep,
+  hash: Hash,
+) -> Bool {
+  slot = before.slot_of(hash) else return entries.slot_of(hash) is none
+  is_older = entries.age_for(hash) is some(age) and age == before.ages[slot] + 1
+  match sweep.fate(before.items[slot], before.ages[slot]) {
+    :heard => is_older and entries.item_for(hash) == before.items[slot]
+    :coasted(moved) => is_older and entries.item_for(hash) == moved
+    :lost(_) => entries.slot_of(hash) is none
+  }
+}
+
+// Whether it counts the fates of the entries before this slot.
+pub spec fn is_tally_of(tally: Tally, entries: Slots<Contact>, sweep: Sweep, end: Int) -> Bool {
+  tally.heard == range_list(0, end).count(slot => fate_at(entries, sweep, slot) is some(:heard))
+    and tally.coasted
+      == range_list(0, end).count(slot => fate_at(entries, sweep, slot) is some(:coasted(_)))
+    and tally.lost
+      == range_list(0, end).count(slot => fate_at(entries, sweep, slot) is some(:lost(_)))
 }

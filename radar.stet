@@ -11,7 +11,7 @@ import ./closing
 import ./hashes { Hash }
 import ./marks { max_distance }
 import ./slots { Slots }
-import ./sweeps { Sweep, just_heard }
+import ./sweeps { Fate, Sweep, just_heard }
 
 pub type ContactNumber = u32
 
@@ -174,11 +174,35 @@ pub fn Table.close_sweep(
   allowance: Allowance,
   report: fn(ContactNumber, Loss, Contact),
 ) -> Tally {
+  spec rules = Sweep { length_ms, allowance }
+  claim every number: ContactNumber { @has_closed(old self, rules, number) }
+  claim closing.is_tally_of(result, old @slots, rules, old @slots.marks.size)
+  claim result.heard + result.coasted + result.lost == old @size
+  claim @size == old @size - result.lost
+
   sweep = Sweep { length_ms, allowance }
   closing.report_losses(@slots, sweep, report)
   tally = closing.apply(edit @slots, sweep)
   @size -= tally.lost
   tally
+}
+
+// What a closing has to do with this number, or none if it isn't in the table.
+spec fn Table.fate_of(self, sweep: Sweep, number: ContactNumber) -> Fate? {
+  contact = @get(number) else return none
+  missed = @misses(number) else return none
+  sweep.ruling(contact, @was_heard(number), missed)
+}
+
+// Whether it has done that, and has left the number unheard for the next sweep.
+spec fn Table.has_closed(self, earlier: Table, sweep: Sweep, number: ContactNumber) -> Bool {
+  not @was_heard(number) and match earlier.fate_of(sweep, number) {
+    some(:heard) => @get(number) == earlier.get(number) and @misses(number) == 0
+    some(:coasted(moved)) => @get(number) == moved
+      and @misses(number) is some(count)
+      and earlier.misses(number) == count - 1
+    some(:lost(_)) | none => @get(number) is none
+  }
 }
 
 // Calls visit with each contact and its number, in an order that's scattered over the table. It

@@ -7,6 +7,19 @@ pub spec fn Slots.is_valid(self) -> Bool {
   @has_true_distances() and @has_true_halves() and @is_in_order() and @has_no_doubles()
 }
 
+// What's true of them partway through a pass that has reached `next`, and has left a hole behind
+// it. The entries before the hole are as early as they can be, and the rest are only in order.
+pub spec fn Slots.is_valid_around(self, first_free: Int, next: Int) -> Bool {
+  0 <= first_free <= next <= @marks.size
+    and @has_true_distances()
+    and @has_true_halves()
+    and @has_no_doubles()
+    and @has_rising_homes()
+    and @is_in_order_before(first_free)
+    and (first_free == 0 or @marks[first_free - 1] != marks.empty)
+    and every slot in first_free..next { @marks[slot] == marks.empty }
+}
+
 spec fn Slots.has_true_distances(self) -> Bool {
   every slot, mark in @marks { mark == marks.empty or mark - 1 == slot - @home_at(slot) }
 }
@@ -19,6 +32,22 @@ spec fn Slots.has_true_halves(self) -> Bool {
 spec fn Slots.is_in_order(self) -> Bool {
   every later in 0..@marks.size {
     every slot in 0..later { @marks[later] - @marks[slot] <= later - slot }
+  }
+}
+
+spec fn Slots.is_in_order_before(self, end: Int) -> Bool {
+  require end <= @marks.size
+
+  every later in 0..end {
+    every slot in 0..later { @marks[later] - @marks[slot] <= later - slot }
+  }
+}
+
+spec fn Slots.has_rising_homes(self) -> Bool {
+  every later in 0..@marks.size {
+    every slot in 0..later {
+      @marks[slot] == marks.empty or @marks[later] - @marks[slot] <= later - slot
+    }
   }
 }
 
@@ -177,6 +206,22 @@ pub spec fn Slots.has_filled(
     and every slot in 0..@marks.size {
       slot == filled or (@marks[slot] == earlier.marks[slot] and @has_entry_of(earlier, slot, slot))
     }
+}
+
+// Whether a pass has dealt with the entry that was in this slot, and has changed no other.
+pub spec fn Slots.has_passed(self, earlier: Slots<Item>, slot: Int) -> Bool {
+  require @homes == earlier.homes, 0 <= slot < @marks.size
+
+  @is_same_from(earlier, slot + 1)
+    and every other: Hash { other == earlier.keys[slot] or @agrees_on(earlier, other) }
+}
+
+pub spec fn Slots.is_same_from(self, earlier: Slots<Item>, start: Int) -> Bool {
+  require @homes == earlier.homes, 0 <= start
+
+  every slot in start..@marks.size {
+    @marks[slot] == earlier.marks[slot] and @has_entry_of(earlier, slot, slot)
+  }
 }
 
 // This leaves out the marks, and the last row, which never has an entry and is used as scratch.

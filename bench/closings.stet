@@ -56,9 +56,9 @@ fn time_closing(edit rng: random.Rng, capacity: radar.Capacity, mix: Mix) -> Dur
   }
 
   hear(edit table, edit rng, draws, mix.heard)
-  var reported = 0
+  var reported: ContactNumber = 0
   start = Clock.monotonic()
-  tally = table.close_sweep(length_ms, 1, (number, _, _) => reported += Int(number) + 1)
+  tally = table.close_sweep(length_ms, 1, (number, _, _) => reported = reported +% (number +% 1))
   time = Clock.monotonic() - start
 
   if tally != radar.Tally { heard, coasted: kept - heard, lost: draws.size - kept } {
@@ -66,7 +66,7 @@ fn time_closing(edit rng: random.Rng, capacity: radar.Capacity, mix: Mix) -> Dur
   }
 
   for number, draw in draws {
-    if draw >= mix.heard + mix.coasted { reported -= number + 1 }
+    if draw >= mix.heard + mix.coasted { reported = reported -% ContactNumber(number + 1) }
   }
 
   if reported != 0 or table.size != kept { fail Disagreement {} }
