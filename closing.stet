@@ -17,18 +17,48 @@ pub fn report_losses(
   sweep: Sweep,
   report: fn(ContactNumber, Loss, Contact),
 ) {
+  proved require entries.is_valid()
+  claim before call_report(number, loss, contact, _) {
+    fate_for(entries, sweep, number) == :lost(loss)
+      and entries.item_for(hashes.of(number)) == contact
+  }
+
+  claim every number: ContactNumber {
+    call_report(number: number).calls.size
+      == Int(fate_for(entries, sweep, number) is some(:lost(_)))
+  }
+
   span = entries.span()
   tour = Tour(entries.marks.size)
   var slot: Size = 0
-  for _ in 0..tour.length {
+  for turn in 0..tour.length {
+    invariant slot < tour.length and (turn == tour.length or tour.turn_of(slot) == turn)
+    invariant every number: ContactNumber {
+      call_report(number: number).calls.size
+        == Int(is_lost_before(entries, sweep, number, tour, turn))
+    }
+
+    proof tour.takes_turns(slot)
     if slot < entries.marks.size and entries.marks[slot] != marks.empty {
       if sweep.fate(entries.items[slot], entries.ages[slot]) is :lost(loss) {
-        report(hashes.number_of(entries.hash_at(slot, span)), loss, entries.items[slot])
+        number = hashes.number_of(entries.hash_at(slot, span))
+        proof entries.is_only_number_at(slot, number)
+        call_report(number, loss, entries.items[slot], report)
       }
     }
 
     slot = tour.next(slot)
   }
+}
+
+// A claim can't name a closure's calls, so it names these.
+pub inline fn call_report(
+  number: ContactNumber,
+  loss: Loss,
+  contact: Contact,
+  report: fn(ContactNumber, Loss, Contact),
+) {
+  report(number, loss, contact)
 }
 
 // Gives each entry its fate, in one pass. Those that stay move back over those that are lost, so no
@@ -91,6 +121,29 @@ pub spec fn fate_at(entries: Slots<Contact>, sweep: Sweep, slot: Int) -> Fate? {
   } else {
     none
   }
+}
+
+pub spec fn fate_for(entries: Slots<Contact>, sweep: Sweep, number: ContactNumber) -> Fate? {
+  if entries.slot_of(hashes.of(number)) is some(slot) {
+    fate_at(entries, sweep, slot)
+  } else {
+    none
+  }
+}
+
+// Whether this number is lost, and the tour reaches its slot before this turn.
+spec fn is_lost_before(
+  entries: Slots<Contact>,
+  sweep: Sweep,
+  number: ContactNumber,
+  tour: Tour,
+  turn: Int,
+) -> Bool {
+  require entries.marks.size <= tour.length
+
+  entries.slot_of(hashes.of(number)) is some(slot)
+    and fate_at(entries, sweep, slot) is some(:lost(_))
+    and tour.turn_of(slot) < turn
 }
 
 pub spec fn has_met_fate(

@@ -1,5 +1,6 @@
 // This file is only here for its proofs, and the package's users can't import it.
-import ./radar { Contact, ContactNumber, Table }
+import ./closing
+import ./radar { Allowance, Contact, ContactNumber, Loss, SweepMs, Table }
 import ./slots
 
 // `get` lends a place, so it can't have claims of its own.
@@ -73,4 +74,27 @@ pub fn fails_through_helper(number: ContactNumber, contact: Contact) {
   claim fails Found { number }
 
   slots.call_visit(number, contact, (given, _) => fail Found { number: given })
+}
+
+// A closing allocates only if its closure does.
+pub fn count_silent(edit table: Table, length_ms: SweepMs, allowance: Allowance) -> Int {
+  claim never allocates
+  claim terminates
+
+  var count = 0
+  _ = table.close_sweep(length_ms, allowance, (_, loss, _) => if loss is :silent { count += 1 })
+  count
+}
+
+// The claims of `close_sweep` count this helper's calls. Each one is a call of the closure.
+pub fn reports_through_helper(
+  number: ContactNumber,
+  loss: Loss,
+  contact: Contact,
+) -> List<(ContactNumber, Loss, Contact)> {
+  claim result == [(number, loss, contact)]
+
+  var calls = List<(ContactNumber, Loss, Contact)>()
+  closing.call_report(number, loss, contact, (given, why, last) => calls.push((given, why, last)))
+  calls
 }

@@ -180,8 +180,24 @@ pub fn Table.close_sweep(
   claim result.heard + result.coasted + result.lost == old @size
   claim @size == old @size - result.lost
 
+  // Each contact that leaves is reported once, with its reason and as it was, and no other is.
+  claim before closing.call_report(number, loss, contact, _) {
+    (old self).fate_of(rules, number) == :lost(loss) and (old self).get(number) == contact
+  }
+
+  claim every number: ContactNumber {
+    closing.call_report(number: number).calls.size
+      == Int((old self).get(number) is not none and @get(number) is none)
+  }
+
   sweep = Sweep { length_ms, allowance }
   closing.report_losses(@slots, sweep, report)
+  @apply_fates(sweep)
+}
+
+// This is apart from `close_sweep`, since claims can't rule out a panic in a function that's built
+// anew for each caller's closure.
+fn Table.apply_fates(edit self, sweep: Sweep) -> Tally {
   tally = closing.apply(edit @slots, sweep)
   @size -= tally.lost
   tally

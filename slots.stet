@@ -96,6 +96,7 @@ pub fn Slots.span(self) -> hashes.Span? {
 // Works out an entry's whole hash from what its slot stores.
 pub inline fn Slots.hash_at(self, slot: Size, span: hashes.Span?) -> Hash {
   require slot < @marks.size and @marks[slot] != marks.empty
+  require span is not none or stores_highs(@homes)
   proved require span == @span()
   claim if @is_valid() { result == @keys[slot] }
 

@@ -235,7 +235,7 @@ pub proof fn Slots.not_crowded_if_free(self, home: Int, slot: Int, gap: Int) {
   claim not @is_crowded_around(home)
 }
 
-proof fn Slots.is_only_number_at(self, slot: Int, number: u32) {
+pub proof fn Slots.is_only_number_at(self, slot: Int, number: u32) {
   require @is_valid(), 0 <= slot < @marks.size, @marks[slot] != marks.empty
   require number == hashes.number_of(@keys[slot])
   claim every other: u32 { (@slot_of(hashes.of(other)) == slot) == (other == number) } by {
