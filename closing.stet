@@ -1,5 +1,7 @@
 // Closes a sweep over all of a table's slots.
 
+part closing_rules
+
 import ./hashes { Hash }
 import ./marks
 import ./radar { Contact, ContactNumber }
@@ -17,15 +19,18 @@ pub fn report_losses(
   sweep: Sweep,
   report: fn(ContactNumber, Loss, Contact),
 ) {
-  proved require entries.is_valid()
   claim before call_report(number, loss, contact, _) {
-    fate_for(entries, sweep, number) == :lost(loss)
-      and entries.item_for(hashes.of(number)) == contact
+    if entries.is_valid() {
+      fate_for(entries, sweep, number) == :lost(loss)
+        and entries.item_for(hashes.of(number)) == contact
+    }
   }
 
-  claim every number: ContactNumber {
-    call_report(number: number).calls.size
-      == Int(fate_for(entries, sweep, number) is some(:lost(_)))
+  claim if entries.is_valid() {
+    every number: ContactNumber {
+      call_report(number: number).calls.size
+        == Int(fate_for(entries, sweep, number) is some(:lost(_)))
+    }
   }
 
   span = entries.span()
@@ -33,16 +38,13 @@ pub fn report_losses(
   var slot: Size = 0
   for turn in 0..tour.length {
     invariant slot < tour.length and (turn == tour.length or tour.turn_of(slot) == turn)
-    invariant every number: ContactNumber {
-      call_report(number: number).calls.size
-        == Int(is_lost_before(entries, sweep, number, tour, turn))
-    }
+    invariant if entries.is_valid() { has_reported_before(entries, sweep, tour, turn) }
 
     proof tour.takes_turns(slot)
     if slot < entries.marks.size and entries.marks[slot] != marks.empty {
       if sweep.fate(entries.items[slot], entries.ages[slot]) is :lost(loss) {
         number = hashes.number_of(entries.hash_at(slot, span))
-        proof entries.is_only_number_at(slot, number)
+        proof if entries.is_valid() { entries.is_only_number_at(slot, number) }
         call_report(number, loss, entries.items[slot], report)
       }
     }
@@ -65,29 +67,30 @@ pub inline fn call_report(
 // entry moves twice. Removing the lost ones one by one would shift the rest of a run for each.
 pub fn apply(edit entries: Slots<Contact>, sweep: Sweep) -> Tally {
   spec before = old entries
-  proved require entries.is_valid()
-  claim entries.homes == before.homes and entries.is_valid()
-  claim every hash: Hash { has_met_fate(entries, before, sweep, hash) }
-  claim is_tally_of(result, before, sweep, before.marks.size)
-  claim marks.occupied(entries.marks) == marks.occupied(before.marks) - result.lost
-  claim result.heard + result.coasted + result.lost == marks.occupied(before.marks)
+  claim entries.homes == before.homes
+  claim if before.is_valid() {
+    entries.is_valid() and every hash: Hash { has_met_fate(entries, before, sweep, hash) }
+  }
 
-  proof entries.before_pass()
+  claim if before.is_valid() {
+    is_tally_of(result, before, sweep, before.marks.size)
+      and result.heard + result.coasted + result.lost == marks.occupied(before.marks)
+      and marks.occupied(entries.marks) == marks.occupied(before.marks) - result.lost
+  }
+
+  proof if before.is_valid() { entries.before_pass() }
   var heard: Size = 0, coasted: Size = 0, lost: Size = 0, first_free: Size = 0
   for slot in 0..entries.marks.size {
-    invariant entries.homes == before.homes and entries.is_same_from(before, slot)
-    invariant entries.is_valid_around(first_free, slot)
-    invariant every hash: Hash {
-      if before.slot_of(hash) is some(at) and at < slot {
-        has_met_fate(entries, before, sweep, hash)
-      } else {
-        entries.agrees_on(before, hash)
-      }
+    invariant entries.homes == before.homes
+    invariant if before.is_valid() {
+      entries.is_valid_around(first_free, slot) and has_applied_before(entries, before, sweep, slot)
     }
 
-    invariant is_tally_of(Tally { heard, coasted, lost }, before, sweep, slot)
-    invariant marks.occupied(entries.marks) == marks.occupied(before.marks) - lost
-    invariant heard + coasted + lost == marks.occupied(before.marks[..slot])
+    invariant if before.is_valid() {
+      is_tally_of(Tally { heard, coasted, lost }, before, sweep, slot)
+        and heard + coasted + lost == marks.occupied(before.marks[..slot])
+        and marks.occupied(entries.marks) == marks.occupied(before.marks) - lost
+    }
 
     if entries.marks[slot] == marks.empty { continue }
     contact = entries.items[slot]
@@ -110,62 +113,6 @@ pub fn apply(edit entries: Slots<Contact>, sweep: Sweep) -> Tally {
     }
   }
 
-  proof entries.after_pass(first_free)
+  proof if before.is_valid() { entries.after_pass(first_free) }
   Tally { heard, coasted, lost }
-}
-
-// This is none for an empty slot.
-pub spec fn fate_at(entries: Slots<Contact>, sweep: Sweep, slot: Int) -> Fate? {
-  if 0 <= slot < entries.marks.size and entries.marks[slot] != marks.empty {
-    sweep.fate(entries.items[slot], entries.ages[slot])
-  } else {
-    none
-  }
-}
-
-pub spec fn fate_for(entries: Slots<Contact>, sweep: Sweep, number: ContactNumber) -> Fate? {
-  if entries.slot_of(hashes.of(number)) is some(slot) {
-    fate_at(entries, sweep, slot)
-  } else {
-    none
-  }
-}
-
-// Whether this number is lost, and the tour reaches its slot before this turn.
-spec fn is_lost_before(
-  entries: Slots<Contact>,
-  sweep: Sweep,
-  number: ContactNumber,
-  tour: Tour,
-  turn: Int,
-) -> Bool {
-  require entries.marks.size <= tour.length
-
-  entries.slot_of(hashes.of(number)) is some(slot)
-    and fate_at(entries, sweep, slot) is some(:lost(_))
-    and tour.turn_of(slot) < turn
-}
-
-pub spec fn has_met_fate(
-  entries: Slots<Contact>,
-  before: Slots<Contact>,
-  sweep: Sweep,
-  hash: Hash,
-) -> Bool {
-  slot = before.slot_of(hash) else return entries.slot_of(hash) is none
-  is_older = entries.age_for(hash) is some(age) and age == before.ages[slot] + 1
-  match sweep.fate(before.items[slot], before.ages[slot]) {
-    :heard => is_older and entries.item_for(hash) == before.items[slot]
-    :coasted(moved) => is_older and entries.item_for(hash) == moved
-    :lost(_) => entries.slot_of(hash) is none
-  }
-}
-
-// Whether it counts the fates of the entries before this slot.
-pub spec fn is_tally_of(tally: Tally, entries: Slots<Contact>, sweep: Sweep, end: Int) -> Bool {
-  tally.heard == range_list(0, end).count(slot => fate_at(entries, sweep, slot) is some(:heard))
-    and tally.coasted
-      == range_list(0, end).count(slot => fate_at(entries, sweep, slot) is some(:coasted(_)))
-    and tally.lost
-      == range_list(0, end).count(slot => fate_at(entries, sweep, slot) is some(:lost(_)))
 }

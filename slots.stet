@@ -97,11 +97,10 @@ pub fn Slots.span(self) -> hashes.Span? {
 pub inline fn Slots.hash_at(self, slot: Size, span: hashes.Span?) -> Hash {
   require slot < @marks.size and @marks[slot] != marks.empty
   require span is not none or stores_highs(@homes)
-  proved require span == @span()
-  claim if @is_valid() { result == @keys[slot] }
+  claim if @is_valid() and span == @span() { result == @keys[slot] }
 
   known = span else return hashes.from_halves(@highs[slot], @lows[slot])
-  proof hashes.comes_back_from_home(@keys[slot], @homes)
+  proof if span == @span() { hashes.comes_back_from_home(@keys[slot], @homes) }
   hashes.from_home(u32.wrap(slot + 1 - @marks[slot]), known, @lows[slot])
 }
 
@@ -221,29 +220,36 @@ pub inline fn Slots.shift_back(edit self, start: Size) {
 // This and `settle` are the steps of a pass that goes through the slots in order, and drops some of
 // their entries. Searches only work again once it has reached the end.
 pub inline fn Slots.vacate(edit self, slot: Size, first_free: ProofOnly<Size>) {
-  require slot < @marks.size
-  proved require @is_valid_around(first_free, slot) and @marks[slot] != marks.empty
+  spec was_valid = (old self).is_valid_around(first_free, slot)
+  require slot < @marks.size and @marks[slot] != marks.empty
   claim @homes == old @homes
-    and @has_passed(old self, slot)
-    and @is_valid_around(first_free, slot + 1)
-  claim @slot_of((old @keys)[slot]) is none
-  claim marks.occupied(@marks) == marks.occupied(old @marks) - 1
+  claim if was_valid {
+    @has_passed(old self, slot) and @is_valid_around(first_free, slot + 1)
+  }
+
+  claim if was_valid { @slot_of((old @keys)[slot]) is none }
+  claim if was_valid { marks.occupied(@marks) == marks.occupied(old @marks) - 1 }
 
   @marks[slot] = marks.empty
-  proof @after_vacating(old self, slot, first_free)
+  proof if was_valid { @after_vacating(old self, slot, first_free) }
 }
 
 // Gives an entry a new item and age, and moves it back to its home or to first_free, whichever is
 // later. The slots from first_free up to it have to be empty. Returns its new slot.
 pub inline fn Slots.settle(edit self, slot: Size, first_free: Size, item: Item, age: Age) -> Size {
+  spec was_valid = (old self).is_valid_around(first_free, slot)
+  spec hash = (old @keys)[slot]
   require first_free <= slot < @marks.size and @marks[slot] != marks.empty
-  proved require @is_valid_around(first_free, slot)
-  claim result <= slot
-  claim @homes == old @homes
-    and @has_passed(old self, slot)
-    and @is_valid_around(result + 1, slot + 1)
-  claim identical(@item_for((old @keys)[slot]), some(item)) and @age_for((old @keys)[slot]) == age
-  claim marks.occupied(@marks) == marks.occupied(old @marks)
+  claim @homes == old @homes and result <= slot
+  claim if was_valid {
+    @has_passed(old self, slot) and @is_valid_around(result + 1, slot + 1)
+  }
+
+  claim if was_valid {
+    identical(@item_for(hash), some(item)) and @age_for(hash) == age
+  }
+
+  claim if was_valid { marks.occupied(@marks) == marks.occupied(old @marks) }
 
   distance = Int(@marks[slot]) - 1
   to = max(slot - distance, first_free)
@@ -254,7 +260,7 @@ pub inline fn Slots.settle(edit self, slot: Size, first_free: Size, item: Item, 
   @items[to] = item
   @ages[to] = age
   @keys = proof_only(@keys.with_item_at(to, @keys[slot]))
-  proof @after_settling(old self, slot, first_free, to)
+  proof if was_valid { @after_settling(old self, slot, first_free, to) }
   to
 }
 
