@@ -22,10 +22,12 @@ fn main() {
 
 | Call | What it does |
 |-|-|
-| `Table(capacity)` | Makes an empty table for 1 to 2^32 contacts. It takes 15 bytes a slot, or 17 if it has fewer than 65,536 slots, and about 5 KB more. |
-| `insert(number, contact)` | Stores a contact under any u32. If the number is in use, it replaces that contact and returns it. A new number is refused with `:full` if there's no room, or with `:distance_overflow` if any entry would end up more than 254 slots from home. |
+| `Table(capacity)` | Makes an empty table for 1 to 2^32 contacts. It takes 16 bytes a slot, or 18 if it has fewer than 65,536 slots, and about 5 KB more. |
+| `insert(number, contact)` | Stores a contact under any u32, which counts as hearing it. If the number is in use, it replaces that contact and returns it. A new number is refused with `:full` if there's no room, or with `:distance_overflow` if any entry would end up more than 254 slots from home. |
 | `get(number)` | Returns the contact, which you can change in place, or none. |
 | `remove(number)` | Takes the contact out and returns it, or returns none. |
+| `close_sweep(length_ms, allowance, report)` | Coasts the contacts that weren't heard, and drops the lost ones, calling `report(number, loss, contact)` for each. Returns how many were `heard`, `coasted` and `lost`. |
+| `misses(number)` | Returns how many sweeps in a row the contact has missed, or none if it isn't in the table. |
 | `each(visit)` | Calls `visit(number, contact)` for every contact, in a scattered order. You can't change the table meanwhile, so collect the numbers to remove first. |
 | `distances()` | Returns the mean and the greatest distance from home. |
 | `size`, `capacity` | How many contacts it holds, and how many it has room for. |
@@ -33,6 +35,59 @@ fn main() {
 Leave about a tenth of the table free. It slows down as it fills, and one of 100,000 slots can refuse with `:distance_overflow` from about 98% over a day's traffic. Larger ones do so a little earlier. The hash has no secret key, so someone who chooses a few hundred contact numbers can cause that refusal at any load, for other contacts too.
 
 The system only backs the table's memory as it's first written. So a table that's too large for the memory that's free may be made without complaint, and run out as it fills.
+
+## A tracker's loop
+A radar never says that a contact has gone. So insert each contact that it hears, and close the sweep when it ends.
+
+```stet
+import harbour/radar { Contact, ContactNumber, Table }
+
+// This stands in for your radar. It hears a buoy in every sweep, and a ferry only in the first.
+fn echoes(sweep: Int) -> List<(ContactNumber, Contact)> {
+  buoy = Contact { east_cm: 0, north_cm: 900, east_cm_per_s: 0, north_cm_per_s: 0 }
+  ferry = Contact { east_cm: 1_000, north_cm: -500, east_cm_per_s: 600, north_cm_per_s: -3 }
+  if sweep == 1 { [(1, buoy), (7, ferry)] } else { [(1, buoy)] }
+}
+
+fn main() {
+  var table = Table(100_000)
+  for sweep in 1..=4 {
+    for (number, contact) in echoes(sweep) {
+      _ = table.insert(number, contact) catch refusal {
+        Log.line("contact {number} isn't being tracked: {refusal}")
+        continue
+      }
+    }
+
+    tally = table.close_sweep(length_ms: 2_500, allowance: 2, report: (number, loss, last) => {
+      Console.print("lost {number} ({loss.name}) at {last.east_cm} cm east")
+    })
+
+    Console.print("sweep {sweep}: {tally.heard} heard, {tally.coasted} coasted, {tally.lost} lost")
+  }
+}
+```
+
+```text
+sweep 1: 2 heard, 0 coasted, 0 lost
+sweep 2: 1 heard, 1 coasted, 0 lost
+sweep 3: 1 heard, 1 coasted, 0 lost
+lost 7 (silent) at 4000 cm east
+sweep 4: 1 heard, 0 coasted, 1 lost
+```
+
+The length is 1 to 60,000 ms and the allowance is 0 to 100 misses, and both may change from one closing to the next. The first of these that fits applies to each contact:
+
+1. If it was heard since the last closing, it stays as it is. Only `insert` hears a contact, and sets its misses to 0. A change in place through `get` doesn't.
+2. If one more miss would take it over the allowance, it's lost as `:silent`.
+3. If coasting would take its east or north outside an i32, it's lost as `:out_of_range`.
+4. Otherwise it coasts, and gains a miss. East and north each move by their speed times the length, rounded to the nearest centimetre, with halves away from zero.
+
+`report` gets each lost contact as it stood before the closing, in no order that you can rely on. It can't fail, and can't read or change the table.
+
+**What a closing costs.** It goes over every slot twice, so its time depends on the capacity, and hardly on how many are lost. On 100,000 slots at 90% load it takes about 1 ms if every contact is heard or every one is lost, 2 to 3 ms if they all coast, and 3 to 4 ms for a random mix of the three, plus the time in your `report`. Ten million slots take 0.1 to 0.8 s. It allocates nothing unless `report` does. To time it on your machine:
+
+    stet build bench/closings.stet -o tmp/closings && tmp/closings
 
 ## The demo
     stet build demo/main.stet -o tmp/day && tmp/day
@@ -42,7 +97,7 @@ This runs a simulated day on 100,000 slots that are kept 90% full: 6 million arr
 ## The benchmark
     stet build bench/main.stet -o tmp/bench && tmp/bench
 
-This is a tracking program's day: 1,000 sweeps over 90,000 contacts in 100,000 slots, which is 130 million operations in a random order. The table takes 1.5 MB, and about 3 seconds on the same core when the machine is quiet. Nearly half of that is what the same loop takes on a bare array. `tmp/bench CAPACITY SWEEPS NUMBER_STEP` runs another load, unless its contact numbers would wrap round and repeat.
+This is a tracking program's day: 1,000 sweeps over 90,000 contacts in 100,000 slots, which is 130 million operations in a random order. The table takes 1.6 MB, and about 3 seconds on the same core when the machine is quiet. Nearly half of that is what the same loop takes on a bare array. `tmp/bench CAPACITY SWEEPS NUMBER_STEP` runs another load, unless its contact numbers would wrap round and repeat.
 
 ## How it works
 Each slot has one byte, which is 0 if it's empty, and otherwise one more than its entry's distance from home. An insertion displaces the entries that are closer to home, a failed search stops early, where the entries are closer to home than its own would be, and a removal shifts the following entries back. Entries that run past the last home slot go into spare slots, and don't wrap around.
@@ -50,6 +105,8 @@ Each slot has one byte, which is 0 if it's empty, and otherwise one more than it
 - **Numbers aren't stored** (hashes.stet). No two have the same hash, and an entry's home gives away the top of it. So a table of 65,536 slots or more keeps just the low 16 bits, and `each` works the number out again.
 - **The bytes, the hashes and the contacts are in separate lists** (slots.stet), so that a search compares 32 slots at once, and a shift moves 16 at once.
 - **`each` strides over the slots** (tours.stet), so that the contacts it gives first come from all over the table. In the slots' own order, removing or copying just those would crowd one end. A visit takes about 0.7 ms for 100,000 slots, and several times as long for each slot once a table is too large for the cache.
+- **One more byte counts the closings since a contact was heard** (sweeps.stet), which tells both whether it was heard and its misses. Keeping it makes the benchmark about 6% slower.
+- **A closing makes two passes** (closing.stet). The first only reads, and reports the losses in a scattered order, for the same reason as `each`. The second goes through the slots in order, and moves each entry that stays back over those that are lost, so none moves twice.
 - **`insert` and `remove` are inlined,** which costs a few KB of code for each place that calls them.
 
 ## What's proved
