@@ -113,7 +113,6 @@ pub inline fn Table.insert(edit self, number: ContactNumber, contact: Contact) -
     replaced = replace(edit @slots.items[slot], contact)
     @slots.ages[slot] = just_heard
     proof @slots.after_edit(old @slots)
-    proof @keeps_others(old self, number)
     return replaced
   }
 

@@ -231,7 +231,6 @@ pub inline fn Slots.vacate(edit self, slot: Size, first_free: ProofOnly<Size>) {
   claim if was_valid { marks.occupied(@marks) == marks.occupied(old @marks) - 1 }
 
   @marks[slot] = marks.empty
-  proof if was_valid { @after_vacating(old self, slot, first_free) }
 }
 
 // Gives an entry a new item and age, and moves it back to its home or to first_free, whichever is
@@ -260,7 +259,9 @@ pub inline fn Slots.settle(edit self, slot: Size, first_free: Size, item: Item, 
   @items[to] = item
   @ages[to] = age
   @keys = proof_only(@keys.with_item_at(to, @keys[slot]))
-  proof if was_valid { @after_settling(old self, slot, first_free, to) }
+
+  // The entry is now at home, or else it's just after one whose home is no later.
+  prove if was_valid { @is_in_order_before(to + 1) }
   to
 }
 

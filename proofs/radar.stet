@@ -12,9 +12,7 @@ proof fn Table.keeps_others(self, before: Table, number: ContactNumber) {
     hashes.number_comes_back(number)
   }
 
-  claim every other: ContactNumber { other == number or @has_hearing_of(before, other) } by {
-    hashes.number_comes_back(number)
-  }
+  claim every other: ContactNumber { other == number or @has_hearing_of(before, other) }
 }
 
 proof fn Table.has_hashes_of(self, other: Table) {

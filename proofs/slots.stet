@@ -117,62 +117,6 @@ pub proof fn Slots.after_removal(self, before: Slots<Item>, slot: Int, hash: Has
   }
 }
 
-proof fn Slots.after_vacating(self, before: Slots<Item>, slot: Int, first_free: Int) {
-  require before.homes == @homes, before.is_valid_around(first_free, slot), slot < @marks.size
-  require before.marks[slot] != marks.empty
-  require every at in 0..@marks.size {
-    @marks[at] == (if at == slot { marks.empty } else { before.marks[at] })
-      and @has_entry_of(before, at, at)
-  }
-
-  claim @has_passed(before, slot) and @is_valid_around(first_free, slot + 1)
-  claim @slot_of(before.keys[slot]) is none
-  claim marks.occupied(@marks) == marks.occupied(before.marks) - 1
-
-  prove @has_true_distances()
-  prove @has_true_halves()
-  prove @has_no_doubles()
-  prove @has_rising_homes()
-  prove @is_in_order_before(first_free)
-
-  marks.one_more_occupied(@marks, before.marks, slot)
-  prove every other: Hash { other == before.keys[slot] or @agrees_on(before, other) } by {
-    if before.slot_of(other) is some(at) and at != slot { @finds_at(at, other) }
-  }
-}
-
-proof fn Slots.after_settling(self, before: Slots<Item>, slot: Int, first_free: Int, to: Int) {
-  require before.homes == @homes, before.is_valid_around(first_free, slot), slot < @marks.size
-  require before.marks[slot] != marks.empty, to == max(slot + 1 - before.marks[slot], first_free)
-  require @marks[to] == before.marks[slot] - (slot - to), to == slot or @marks[slot] == marks.empty
-  require @keys[to] == before.keys[slot], @has_halves_of(to, @keys[to])
-  require every at in 0..@marks.size {
-    at == to or at == slot or (@marks[at] == before.marks[at] and @has_entry_of(before, at, at))
-  }
-
-  claim @has_passed(before, slot) and @is_valid_around(to + 1, slot + 1)
-  claim @slot_of(before.keys[slot]) == to
-  claim marks.occupied(@marks) == marks.occupied(before.marks)
-
-  prove @has_true_distances()
-  prove @has_true_halves()
-  prove @has_no_doubles()
-  prove @has_rising_homes()
-
-  // The entry is at home, or else it's just after one whose home is no later.
-  prove @is_in_order_before(to + 1)
-
-  // Both have one more entry than there would be without this one.
-  without = before.marks.with_item_at(slot, marks.empty)
-  marks.one_more_occupied(without, before.marks, slot)
-  marks.one_more_occupied(without, @marks, to)
-
-  @finds_at(to, before.keys[slot])
-  prove every other: Hash { other == before.keys[slot] or @agrees_on(before, other) } by {
-    if before.slot_of(other) is some(at) and at != slot { @finds_at(at, other) }
-  }
-}
-
 pub proof fn Slots.before_pass(self) {
   require @is_valid()
   claim @is_valid_around(0, 0)
