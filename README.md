@@ -85,7 +85,7 @@ The length is 1 to 60,000 ms and the allowance is 0 to 100 misses, and both may 
 
 `report` gets each lost contact as it stood before the closing, in no order that you can rely on. It can't fail, and can't read or change the table.
 
-**What a closing costs.** It goes over every slot twice, so its time depends on the capacity, and hardly on how many are lost. On 100,000 slots at 90% load it takes about 1 ms if every contact is heard or every one is lost, 2 to 3 ms if they all coast, and 3 to 4 ms for a random mix of the three, plus the time in your `report`. Ten million slots take 0.1 to 0.8 s. It allocates nothing unless `report` does. To time it on your machine:
+**What a closing costs.** It goes over every slot twice, so its time depends on the capacity, and hardly on how many are lost. On 100,000 slots at 90% load it takes about 1 ms if every contact is heard or every one is lost, about 3 ms if they all coast, and about 4 ms for a random mix of the three, plus the time in your `report`. Ten million slots take 0.1 to 0.8 s. It allocates nothing unless `report` does. To time it on your machine:
 
     stet build bench/closings.stet -o tmp/closings && tmp/closings
 
