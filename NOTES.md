@@ -1,17 +1,18 @@
 # Notes
 
 ## Open questions about the spec
-None.
+- Is a third refusal right for renumbering? The ticket names only *unknown* and *taken*, but a new number has another home, and that may be too crowded for a distance byte. Going ahead would break rule 1 or 2. So for now it's refused as `distance_overflow`, after the ticket's three checks, and the contact keeps its old number.
 
 ## Rules that must always hold
 1. Every lookup agrees with a plain list of the same contacts. No contact is doubled, mixed up with another or brought back, and none leaves unless it's removed or a closing reports it.
 2. Each stored distance is its entry's true distance from home.
-3. An insertion is refused only if there's no room or a distance byte would overflow, and then the table is left as it was.
-4. Probes don't lengthen as the day wears on. Neither a removal nor a closing leaves a tombstone, so the distances are those of a new table with the same contacts. Choosing contacts by their order in a visit, or in a closing's reports, doesn't crowd a table either.
+3. An insertion is refused only if there's no room or a distance byte would overflow, and then the table is left as it was. So it is after a refused renumbering.
+4. Probes don't lengthen as the day wears on. No removal, renumbering or closing leaves a tombstone, so the distances are those of a new table with the same contacts. Choosing contacts by their order in a visit, or in a closing's reports, doesn't crowd a table either.
 5. Once the table is made, nothing that it does allocates.
 6. With 100,000 slots kept 90% full, tens of millions of operations take seconds, and a closing takes a few milliseconds at most, even if every contact is lost.
 7. A closing does just what going once down a plain list would. No contact is skipped or moved twice. Each one that leaves is reported exactly once, and no other is.
 8. A contact's misses, and whether it was heard, stay its own, however other contacts come and go.
+9. A renumbered contact is the same contact. Its position, its speeds, its misses and whether it was heard all go with it, and no other contact changes.
 
 ## Other rules
 - A contact is heard when an insertion stores it, new or replacing, which sets its misses to 0. Nothing else hears it.
@@ -19,6 +20,8 @@ None.
 - Each step of coasting is rounded by itself, to the nearest centimetre with halves away from zero. So a slow contact doesn't move at all in short sweeps.
 - A closing is never refused, and its caller can't stop it or change the table meanwhile.
 - Inserting a number that's in use replaces its contact, and is never refused.
+- A renumbering is refused as `unknown` if the old number isn't in the table. Otherwise it's done, with no change, if the two numbers are the same, and refused as `taken` if the new one is in use. The old number is free at once.
+- A renumbering needs no free room, and takes about as long as a removal and an insertion. It only overflows a distance if inserting the new number would once the old one had been removed.
 - "No room" means that the size equals the capacity. The spare slots past the last home don't count.
 - If a table is full and a distance would overflow too, the refusal is `full`.
 - Probes may not start the day shorter than they end it. That rules out a hash that spreads consecutive numbers evenly.
