@@ -116,28 +116,9 @@ pub inline fn Table.insert(edit self, number: ContactNumber, contact: Contact) -
     return replaced
   }
 
-  // Every reason to refuse is ruled out before anything moves.
   if @size == @capacity { fail :full }
-  home = hashes.home(hash, @slots.homes)
-  slot = marks.find_closer(@slots.marks, home)
-  proof @slots.crowded_if_stuck(home, slot)
-  if slot - home > max_distance { fail :distance_overflow }
-
-  // Looking from home finds the same gap, and needn't wait for the slot. But it also stops at
-  // entries before the slot, which won't move and so can't overflow.
-  gap = marks.find_gap(@slots.marks, home)
-    else marks.find_gap(@slots.marks, slot)
-    else fail :distance_overflow
-
-  proof @slots.not_crowded_if_free(home, slot, gap)
-
-  // The first entry that's closer to home than this one would be, and the rest of its run, are
-  // displaced by one slot.
-  @slots.shift_forward(slot, gap)
-  spec pushed = @slots
-  @slots.fill(slot, slot - home, hash, contact, just_heard)
+  if not @slots.add(hash, contact, just_heard) { fail :distance_overflow }
   @size += 1
-  proof @slots.after_insertion(old @slots, pushed, slot, gap, hash, contact)
   proof @keeps_others(old self, number)
   none
 }

@@ -102,6 +102,15 @@ pub spec fn Slots.agrees_on(self, earlier: Slots<Item>, hash: Hash) -> Bool {
   identical(@item_for(hash), earlier.item_for(hash)) and @age_for(hash) == earlier.age_for(hash)
 }
 
+// Whether the slots are valid, and have this entry as well as the earlier ones.
+pub spec fn Slots.has_added(self, earlier: Slots<Item>, hash: Hash, item: Item, age: Age) -> Bool {
+  @is_valid()
+    and marks.occupied(@marks) == marks.occupied(earlier.marks) + 1
+    and identical(@item_for(hash), some(item))
+    and @age_for(hash) == age
+    and every other: Hash { other == hash or @agrees_on(earlier, other) }
+}
+
 // Whether each entry has been visited once, and no other number has.
 pub spec fn Slots.has_visited_all(self) -> Bool {
   every number: u32 {

@@ -172,6 +172,39 @@ inline fn lanes_with(halves: [u16], start: Size, half: u16) -> u32 {
   masks.bitmask_x32(lane => nearby[lane] == half)
 }
 
+// Stores an entry whose hash isn't in the slots yet. Returns false if that would leave some entry
+// too far from home.
+pub inline fn Slots.add(edit self, hash: Hash, item: Item, age: Age) -> Bool {
+  spec before = old self
+  spec is_new = before.is_valid() and before.slot_of(hash) is none
+  require @marks[@marks.size - window_size - 1] == marks.empty
+  claim @homes == before.homes and (result or identical(self, before))
+  claim if is_new {
+    result == not before.is_crowded_around(hashes.home(hash, @homes))
+  }
+
+  claim if is_new and result { @has_added(before, hash, item, age) }
+
+  // Every reason to refuse is ruled out before anything moves.
+  home = hashes.home(hash, @homes)
+  slot = marks.find_closer(@marks, home)
+  proof if is_new { @crowded_if_stuck(home, slot) }
+  if slot - home > max_distance { return false }
+
+  // Looking from home finds the same gap, and needn't wait for the slot. But it also stops at
+  // entries before the slot, which won't move and so can't overflow.
+  gap = marks.find_gap(@marks, home) else marks.find_gap(@marks, slot) else return false
+  proof if is_new { @not_crowded_if_free(home, slot, gap) }
+
+  // The first entry that's closer to home than this one would be, and the rest of its run, are
+  // displaced by one slot.
+  @shift_forward(slot, gap)
+  spec pushed = self
+  @fill(slot, slot - home, hash, item, age)
+  proof if is_new { @after_insertion(before, pushed, slot, gap, hash, item, age) }
+  true
+}
+
 // Moves the entries in start..gap one slot further from home, beginning with the last. The caller
 // has to fill start anew.
 pub inline fn Slots.shift_forward(edit self, start: Size, gap: Size) {

@@ -27,6 +27,7 @@ pub proof fn Slots.after_insertion(
   gap: Int,
   hash: Hash,
   item: Item,
+  age: Age,
 ) {
   spec home = hashes.home(hash, @homes)
 
@@ -36,12 +37,9 @@ pub proof fn Slots.after_insertion(
   require every passed in home..slot { before.marks[passed] > passed - home }
   require before.marks[gap] == marks.empty, marks.can_move(before.marks, slot, gap)
   require pushed.has_pushed(before, slot, gap)
-  require @has_filled(pushed, slot, hash, item, just_heard), @marks[slot] == slot - home + 1
+  require @has_filled(pushed, slot, hash, item, age), @marks[slot] == slot - home + 1
 
-  claim @is_valid()
-  claim marks.occupied(@marks) == marks.occupied(before.marks) + 1
-  claim identical(@item_for(hash), some(item)) and @age_for(hash) == just_heard
-  claim every other: Hash { other == hash or @agrees_on(before, other) }
+  claim @has_added(before, hash, item, age)
 
   prove every at in 0..@marks.size {
     if at != slot {
