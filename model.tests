@@ -1,6 +1,6 @@
 // A plain list of contacts, written from the spec's words, for the table to be compared with. It
 // calls nothing of the table's. The spec leaves the hash open, so it's told each number's home.
-import ./radar { Contact, Loss, Refusal, Tally }
+import ./radar { Contact, Loss, Refusal, RenumberRefusal, Tally }
 
 pub data Entry { number: u32, home: Int, contact: Contact, is_heard: Bool = true, misses: Int = 0 }
 pub data Placement { slot: Int, distance: Int }
@@ -31,6 +31,19 @@ pub fn Model.insert(edit self, entry: Entry) -> Contact? fails Refusal {
 pub fn Model.remove(edit self, number: u32) -> Contact? {
   position = try @entries.find_where(entry => entry.number == number)
   @entries.remove(position).contact
+}
+
+pub fn Model.renumber(edit self, old_number: u32, new_number: u32, new_home: Int)
+    fails RenumberRefusal {
+  position = @entries.find_where(entry => entry.number == old_number) else fail :unknown
+  if old_number == new_number { return }
+  if @entries.any(entry => entry.number == new_number) { fail :taken }
+
+  var homes = @entries.map(entry => entry.home)
+  homes[position] = new_home
+  if layout(homes).any(placement => placement.distance >= 255) { fail :distance_overflow }
+  @entries[position].number = new_number
+  @entries[position].home = new_home
 }
 
 pub fn Model.close_sweep(

@@ -42,6 +42,21 @@ Refusal is Shown {
   }
 }
 
+pub type RenumberRefusal =
+  | unknown            // The old number isn't in the table.
+  | taken              // Another contact has the new number.
+  | distance_overflow  // Some entry would end up more than 254 slots from its home.
+
+RenumberRefusal is Shown {
+  fn text(self) -> Text {
+    match self {
+      :unknown => "no contact has the old number"
+      :taken => "another contact has the new number"
+      :distance_overflow => Refusal.distance_overflow.text()
+    }
+  }
+}
+
 // Robin Hood's rule keeps the entries in the order of their homes, each as early as it can be. Only
 // the first `capacity` slots are homes. The rest take what spills past the last of them, so that a
 // run of entries never wraps around, and always ends at an empty slot.
@@ -141,6 +156,24 @@ pub inline fn Table.remove(edit self, number: ContactNumber) -> Contact? {
   @size -= 1
   proof @keeps_others(old self, number)
   removed
+}
+
+// Gives a contact a new number. It keeps its misses and whether it was heard, and needs no free
+// room.
+pub simd fn Table.renumber(edit self, old_number: ContactNumber, new_number: ContactNumber)
+    fails RenumberRefusal {
+  slot = @slots.find(hashes.of(old_number)) else fail :unknown
+  if new_number == old_number { return }
+  hash = hashes.of(new_number)
+  if @slots.find(hash) is not none { fail :taken }
+
+  // This is settled before anything moves, so that a refusal can't lose the contact.
+  if not @slots.has_room_without(slot, hashes.home(hash, @capacity)) { fail :distance_overflow }
+
+  contact = @slots.items[slot]
+  age = @slots.ages[slot]
+  @slots.shift_back(slot)
+  if not @slots.add(hash, contact, age) { panic("there was room for the new number") }
 }
 
 // Ends a sweep. A contact that was heard in it stays as it is. Any other coasts along its course

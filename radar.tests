@@ -67,6 +67,27 @@ fn Pair.remove(edit self, number: ContactNumber) {
   expect @table.get(number) is none
 }
 
+fn Pair.renumber(
+  edit self,
+  old_number: ContactNumber,
+  new_number: ContactNumber,
+) -> RenumberRefusal? {
+  _ = @model.renumber(old_number, new_number, home_of(new_number, @table.capacity)) catch expected {
+    before = copy @table
+    _ = @table.renumber(old_number, new_number) catch refusal {
+      expect refusal == expected and is_same(@table, before)
+      return refusal
+    }
+
+    panic("renumbering {old_number} to {new_number} should have been refused: {expected}")
+  }
+
+  expect @table.renumber(old_number, new_number) succeeds
+  @look_up(old_number)
+  @look_up(new_number)
+  none
+}
+
 fn Pair.look_up(self, number: ContactNumber) {
   expect @table.get(number) == @model.get(number)
   expect @table.misses(number) == @model.misses(number)
@@ -219,6 +240,50 @@ test "a removal makes room for a contact that was refused" {
   pair.remove(crowd[each(0, 100, 254)])
   expect pair.insert(crowd[255]) is none
   pair.compare()
+}
+
+test "a contact keeps its old number if the new one's home is too crowded" {
+  capacity = each(256, 300, 100_000)
+  crowd = numbers_at(each(0, capacity - 1), capacity, 256)
+  outsider = numbers_at(if home_of(crowd[0], capacity) == 0 { 255 } else { 0 }, capacity, 1)[0]
+  var pair = Pair(capacity)
+  pair.fill(crowd[..255] + [outsider])
+  for _ in 0..2 { pair.close_sweep(2_500, 2) }
+  expect pair.renumber(outsider, crowd[255]) == :distance_overflow
+  expect pair.renumber(outsider, crowd[0]) == :taken
+  expect pair.table.misses(outsider) == 1
+  pair.compare()
+}
+
+// Homes 10 and 11 take every slot within their reach. Home 9 is just before them, and home 12's
+// contact is just after them, as far from home as it can be.
+test "a renumbering can use the room that its old number leaves, if that's within reach" {
+  capacity = each(300, 100_000)
+  var pair = Pair(capacity)
+  for (home, count) in [(9, 1), (10, 100), (11, 156), (12, 1)] {
+    pair.fill(numbers_at(home, capacity, count))
+  }
+
+  old_home = each(9, 10, 11, 12)
+  new_home = each(8, 9, 10, 11, 12, 13)
+  refusal =
+    pair.renumber(numbers_at(old_home, capacity, 1)[0], numbers_at(new_home, capacity, 200)[199])
+  is_crowded = match old_home {
+    9 => 10 <= new_home <= 12
+    12 => 9 <= new_home <= 11
+    else => false
+  }
+
+  expect refusal == if is_crowded { :distance_overflow } else { none }
+  pair.compare()
+}
+
+test "renumbering a contact to its own number doesn't even move it" {
+  crowd = numbers_at(3, 300, 255)
+  var pair = Pair(300)
+  pair.fill(crowd)
+  before = copy pair.table
+  expect pair.renumber(crowd[0], crowd[0]) is none and is_same(pair.table, before)
 }
 
 // Searches and shifts take a row of slots at a time, so a run has to end at each place in a row.

@@ -205,6 +205,32 @@ pub inline fn Slots.add(edit self, hash: Hash, item: Item, age: Age) -> Bool {
   true
 }
 
+// Whether an entry with this home could be added, once the one in `leaving` had been removed.
+pub inline fn Slots.has_room_without(self, leaving: Size, home: Size) -> Bool {
+  require leaving < @marks.size, home < @homes
+  require @marks[@marks.size - window_size - 1] == marks.empty
+
+  // Only an entry that's as far from home as it can be is ever in the way, and there's seldom one.
+  if marks.find_gap(@marks, home) is not none { return true }
+
+  // Removing an earlier entry makes room if the shift that follows gets as far as this home.
+  if leaving < home and @marks[leaving + 1..=home].all(mark => marks.is_at_least(mark, 1)) {
+    return true
+  }
+
+  // Otherwise a slot has to be free before the first such entry whose home is no earlier.
+  var slot = home
+  while slot != leaving and @marks[slot] != marks.empty {
+    if slot - home >= max_distance and marks.is_at_least(@marks[slot], max_distance) {
+      return false
+    }
+
+    slot += 1
+  }
+
+  true
+}
+
 // Moves the entries in start..gap one slot further from home, beginning with the last. The caller
 // has to fill start anew.
 pub inline fn Slots.shift_forward(edit self, start: Size, gap: Size) {
