@@ -444,7 +444,12 @@ test "the first thousand contacts that a closing reports don't crowd a table" {
 
 type SmallCapacity = Int where 1 <= it <= 12
 type FewNumbers = u32 where it < 16
-type Step = insert(FewNumbers) | remove(FewNumbers) | look_up(ContactNumber)
+
+type Step =
+  | insert(FewNumbers)
+  | remove(FewNumbers)
+  | look_up(ContactNumber)
+  | renumber(FewNumbers, FewNumbers)
 
 test "a small table agrees with a plain list" (capacity: SmallCapacity, steps: List<Step>) {
   var pair = Pair(capacity)
@@ -453,6 +458,7 @@ test "a small table agrees with a plain list" (capacity: SmallCapacity, steps: L
       :insert(number) => _ = pair.insert(number)
       :remove(number) => pair.remove(number)
       :look_up(number) => pair.look_up(number)
+      :renumber(old_number, new_number) => _ = pair.renumber(old_number, new_number)
     }
 
     pair.compare()
@@ -544,6 +550,7 @@ fn compare_over_sweeps(edit rng: random.Rng, capacity: Capacity, numbers: [Conta
       match rng.below(20) {
         0 => pair.remove(other)
         1 => pair.change(other, i32(rng.between(-1_000, 1_000)))
+        2 => _ = pair.renumber(number, other)
         else => pair.look_up(other)
       }
     }
@@ -566,6 +573,31 @@ test "closings of a crowded table agree with a plain list" (seed: u32) {
   first_home = [0, capacity - width][rng.below(2)]
   numbers = crowded_numbers(edit rng, capacity, first_home, width)
   compare_over_sweeps(edit rng, capacity, numbers)
+}
+
+// Insertions keep the stretch at its limit, so whether a new number fits depends on where the old
+// one was. Some of the numbers have their homes anywhere in the table.
+test "renumberings in a crowded table agree with a plain list" (seed: u32) {
+  set_time_limit(120s)
+  var rng = random.new(seed)
+  capacity = [300, 400, hashes.homes_for_half + 3][rng.below(3)]
+  width = [1, 4, 40, 80][rng.below(4)]
+  first_home = [0, 100, capacity - width][rng.below(3)]
+  numbers = crowded_numbers(edit rng, capacity, 0, capacity)[..40]
+    + crowded_numbers(edit rng, capacity, first_home, width)
+  var pair = Pair(capacity)
+  for i, number in numbers[20..360] {
+    pair.hear(edit rng, number)
+    if i % 100 == 0 { pair.close_sweep(1, 100) }
+  }
+
+  for _ in 0..100 {
+    _ = pair.renumber(numbers[rng.below(numbers.size)], numbers[rng.below(numbers.size)])
+    pair.hear(edit rng, numbers[rng.below(numbers.size)])
+  }
+
+  pair.compare()
+  pair.close_sweep(1, 1)
 }
 
 test "every number has a home in the table" (number: ContactNumber, capacity: Capacity) {
