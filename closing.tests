@@ -1,29 +1,6 @@
 // Worked cases, which only use the table's public calls.
+import ./cases { Report, at, close, hear, silent }
 import ./radar { Table }
-
-data Report { number: ContactNumber, loss: Loss, contact: Contact }
-
-fn at(east_cm: i32, north_cm: i32, east_cm_per_s: i16, north_cm_per_s: i16) -> Contact {
-  Contact { east_cm, north_cm, east_cm_per_s, north_cm_per_s }
-}
-
-// Returns how many were heard, coasted and lost, and the reports in the order of their numbers.
-fn close(
-  edit table: Table,
-  length_ms: radar.SweepMs = 2_500,
-  allowance: radar.Allowance = 2,
-) -> ((Int, Int, Int), List<Report>) {
-  var reports = List<Report>()
-  tally = table.close_sweep(length_ms, allowance, (number, loss, contact) => {
-    reports.push(Report { number, loss, contact })
-  })
-
-  ((tally.heard, tally.coasted, tally.lost), reports.sorted_by(report => report.number))
-}
-
-fn silent(number: ContactNumber, contact: Contact) -> Report {
-  Report { number, loss: :silent, contact }
-}
 
 test "a contact that isn't heard again coasts for its allowance, and is then lost" {
   var table = Table(10)
@@ -110,10 +87,6 @@ test "the fastest contact coasts through a hundred of the longest sweeps" {
   last = at(196_602_000, -196_608_000, 32_767, -32_768)
   expect table.get(1) == last and table.misses(1) == 100
   expect close(edit table, 60_000, 100) == ((0, 0, 1), [silent(1, last)])
-}
-
-fn hear(edit table: Table, numbers: [ContactNumber]) {
-  for number in numbers { _ = table.insert(number, at(0, 0, 100, 0)) }
 }
 
 test "a table that's 90% full loses half of its contacts, and then the rest" {
