@@ -27,6 +27,22 @@ pub fn change_in_place(edit table: Table, number: ContactNumber, changed: Contac
   proof table.after_edit(old table, number)
 }
 
+// A contact can be given any free number that a removal and an insertion could give it, and no
+// other.
+pub fn renumbers_as_reinserting_would(
+  table: Table,
+  old_number: ContactNumber,
+  new_number: ContactNumber,
+) -> Bool {
+  claim if table.get(old_number) is not none and table.get(new_number) is none { result }
+
+  var renumbered = copy table, reinserted = copy table, is_renumbered = true, is_reinserted = true
+  renumbered.renumber(old_number, new_number) catch _ { is_renumbered = false }
+  contact = reinserted.remove(old_number) else return false
+  _ = reinserted.insert(new_number, contact) catch _ { is_reinserted = false }
+  is_renumbered == is_reinserted
+}
+
 // `each` allocates only if its closure does.
 pub fn count_eastbound(table: Table) -> Int {
   claim never allocates

@@ -146,6 +146,13 @@ pub inline fn Table.remove(edit self, number: ContactNumber) -> Contact? {
   claim @size == old @size - if result is none { 0 } else { 1 }
   claim every other: ContactNumber { other == number or @get(other) == (old self).get(other) }
   claim every other: ContactNumber { other == number or @has_hearing_of(old self, other) }
+  claim if result is not none {
+    every home in 0..@capacity {
+      @slots.is_crowded_around(home)
+        == (old @slots).is_crowded_apart_from(hashes.home(hashes.of(number), @capacity), home)
+    }
+  }
+
   claim never allocates
   claim terminates
 
@@ -153,6 +160,7 @@ pub inline fn Table.remove(edit self, number: ContactNumber) -> Contact? {
   removed = @slots.items[slot]
   @slots.shift_back(slot)
   proof @slots.after_removal(old @slots, slot, hashes.of(number))
+  proof @slots.crowded_after_removal(old @slots, slot)
   @size -= 1
   proof @keeps_others(old self, number)
   removed
@@ -162,6 +170,35 @@ pub inline fn Table.remove(edit self, number: ContactNumber) -> Contact? {
 // room.
 pub simd fn Table.renumber(edit self, old_number: ContactNumber, new_number: ContactNumber)
     fails RenumberRefusal {
+  spec is_known = old @get(old_number) is not none
+  spec is_free = old @get(new_number) is none
+  claim (fails :unknown) == not is_known
+  claim (fails :taken) == (is_known and new_number != old_number and not is_free)
+  claim (fails :distance_overflow)
+    == (is_known
+      and is_free
+      and (old @slots).is_crowded_apart_from(
+        hashes.home(hashes.of(old_number), @capacity),
+        hashes.home(hashes.of(new_number), @capacity),
+      ))
+  claim if fails or new_number == old_number { identical(self, old self) }
+  claim if succeeds {
+    @get(new_number) == old @get(old_number)
+      and @misses(new_number) == old @misses(old_number)
+      and @was_heard(new_number) == (old self).was_heard(old_number)
+  }
+
+  claim if succeeds and new_number != old_number { @get(old_number) is none }
+  claim @size == old @size
+  claim every other: ContactNumber {
+    other == old_number
+      or other == new_number
+      or (@get(other) == (old self).get(other) and @has_hearing_of(old self, other))
+  }
+
+  claim never allocates
+  claim terminates
+
   slot = @slots.find(hashes.of(old_number)) else fail :unknown
   if new_number == old_number { return }
   hash = hashes.of(new_number)
@@ -173,7 +210,10 @@ pub simd fn Table.renumber(edit self, old_number: ContactNumber, new_number: Con
   contact = @slots.items[slot]
   age = @slots.ages[slot]
   @slots.shift_back(slot)
+  proof @slots.after_removal(old @slots, slot, hashes.of(old_number))
+  proof @slots.crowded_after_removal(old @slots, slot)
   if not @slots.add(hash, contact, age) { panic("there was room for the new number") }
+  proof @keeps_all_but(old self, old_number, new_number)
 }
 
 // Ends a sweep. A contact that was heard in it stays as it is. Any other coasts along its course

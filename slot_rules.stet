@@ -142,6 +142,18 @@ pub spec fn Slots.is_crowded_around(self, home: Int) -> Bool {
   }
 }
 
+// Whether that would still be so without an entry whose home is `leaving`. Its going only helps the
+// stretches that its home is in.
+pub spec fn Slots.is_crowded_apart_from(self, leaving: Int, home: Int) -> Bool {
+  opaque
+
+  any first in 0..=home {
+    any last in home..@homes {
+      @fills_its_reach(first, last) and not (first <= leaving <= last)
+    }
+  }
+}
+
 spec fn Slots.fills_its_reach(self, first: Int, last: Int) -> Bool {
   require 0 <= first, last < @homes
 

@@ -209,6 +209,12 @@ pub inline fn Slots.add(edit self, hash: Hash, item: Item, age: Age) -> Bool {
 pub inline fn Slots.has_room_without(self, leaving: Size, home: Size) -> Bool {
   require leaving < @marks.size, home < @homes
   require @marks[@marks.size - window_size - 1] == marks.empty
+  spec has_entry = @is_valid() and @marks[leaving] != marks.empty
+  claim if has_entry {
+    result == not @is_crowded_apart_from(@home_at(leaving), home)
+  }
+
+  proof if has_entry { @stuck_if_crowded(leaving, home) }
 
   // Only an entry that's as far from home as it can be is ever in the way, and there's seldom one.
   if marks.find_gap(@marks, home) is not none { return true }
@@ -218,10 +224,23 @@ pub inline fn Slots.has_room_without(self, leaving: Size, home: Size) -> Bool {
     return true
   }
 
+  prove if has_entry and leaving < home {
+    any settled in leaving + 1..=home { @marks[settled] <= 1 }
+  }
+
   // Otherwise a slot has to be free before the first such entry whose home is no earlier.
   var slot = home
   while slot != leaving and @marks[slot] != marks.empty {
+    invariant home <= slot < @marks.size - window_size and not (home <= leaving < slot)
+    invariant every passed in home..slot {
+      @marks[passed] != marks.empty
+        and (passed < home + max_distance or @marks[passed] <= max_distance)
+    }
+
+    decreases @marks.size - slot
+
     if slot - home >= max_distance and marks.is_at_least(@marks[slot], max_distance) {
+      proof if has_entry { @crowded_apart_up_to(leaving, home, slot) }
       return false
     }
 

@@ -15,6 +15,22 @@ proof fn Table.keeps_others(self, before: Table, number: ContactNumber) {
   claim every other: ContactNumber { other == number or @has_hearing_of(before, other) }
 }
 
+proof fn Table.keeps_all_but(self, before: Table, first: ContactNumber, second: ContactNumber) {
+  require every hash: Hash {
+    hash == hashes.of(first) or hash == hashes.of(second) or @slots.agrees_on(before.slots, hash)
+  }
+
+  claim every other: ContactNumber {
+    other == first
+      or other == second
+      or (@get(other) == before.get(other) and @has_hearing_of(before, other))
+  } by {
+    hashes.number_comes_back(other)
+    hashes.number_comes_back(first)
+    hashes.number_comes_back(second)
+  }
+}
+
 proof fn Table.has_hashes_of(self, other: Table) {
   require every number: ContactNumber { (@get(number) is none) == (other.get(number) is none) }
   claim every hash: Hash {

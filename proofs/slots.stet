@@ -177,6 +177,90 @@ pub proof fn Slots.not_crowded_if_free(self, home: Int, slot: Int, gap: Int) {
   claim not @is_crowded_around(home)
 }
 
+// Whether a new entry with this home would be stopped by the one in `stuck`, even once the one in
+// `leaving` had been removed.
+spec fn Slots.is_stuck_at(self, leaving: Int, home: Int, stuck: Int) -> Bool {
+  0 <= leaving
+    and 0 <= home
+    and home + max_distance <= stuck < @marks.size
+    and @marks[stuck] == max_distance + 1
+    and (every slot in home..stuck { @marks[slot] != marks.empty })
+    and (leaving > stuck or any slot in leaving + 1..=home { @marks[slot] <= 1 })
+}
+
+proof fn Slots.stuck_if_crowded(self, leaving: Int, home: Int) {
+  require @is_valid(),
+    0 <= home < @homes,
+    0 <= leaving < @marks.size,
+    @marks[leaving] != marks.empty
+  claim if @is_crowded_apart_from(@home_at(leaving), home) {
+    any stuck in home..@marks.size { @is_stuck_at(leaving, home, stuck) }
+  } by {
+    unfold @is_crowded_apart_from(@home_at(leaving), home)
+    prove every first in 0..=home {
+      every last in home..@homes {
+        if @fills_its_reach(first, last) and not (first <= @home_at(leaving) <= last) {
+          @marks[first] == 1 and @is_stuck_at(leaving, home, last + max_distance)
+        }
+      }
+    }
+  }
+}
+
+proof fn Slots.crowded_apart_up_to(self, leaving: Int, home: Int, stuck: Int) {
+  require @is_valid(), @is_stuck_at(leaving, home, stuck)
+  require leaving < @marks.size, @marks[leaving] != marks.empty
+  claim @is_crowded_apart_from(@home_at(leaving), home)
+
+  first = @run_start(home)
+  prove @fills_its_reach(first, stuck - max_distance)
+  prove not (first <= @home_at(leaving) <= stuck - max_distance)
+}
+
+// A removal frees a slot in each full stretch that its entry's home is in, and changes no other.
+pub proof fn Slots.crowded_after_removal(self, before: Slots<Item>, slot: Int) {
+  require before.homes == @homes, before.is_valid(), @is_valid()
+  require 0 <= slot < @marks.size, before.marks[slot] != marks.empty
+
+  spec end = marks.first_settled(before.marks, slot + 1) - 1
+  spec leaving = before.home_at(slot)
+
+  require @has_pulled(before, slot, end, marks.empty)
+
+  claim every home in 0..@homes {
+    @is_crowded_around(home) == before.is_crowded_apart_from(leaving, home)
+  }
+
+  prove every first in 0..@homes {
+    every last in first..@homes {
+      @fills_its_reach(first, last)
+        == (before.fills_its_reach(first, last) and not (first <= leaving <= last))
+    }
+  } by {
+    @stretch_after_removal(before, slot, first, last)
+  }
+}
+
+proof fn Slots.stretch_after_removal(self, before: Slots<Item>, slot: Int, first: Int, last: Int) {
+  require before.homes == @homes, before.is_valid(), @is_valid(), 0 <= first <= last < @homes
+  require 0 <= slot < @marks.size, before.marks[slot] != marks.empty
+
+  spec end = marks.first_settled(before.marks, slot + 1) - 1
+  spec was_full = before.fills_its_reach(first, last)
+
+  require @has_pulled(before, slot, end, marks.empty)
+
+  claim @fills_its_reach(first, last) == (was_full and not (first <= before.home_at(slot) <= last))
+
+  // A full stretch starts with an entry that's at home, and ends with one that can't move.
+  prove if @fills_its_reach(first, last) { @marks[last + max_distance] == max_distance + 1 }
+  prove if was_full { before.marks[first] == 1 }
+  prove if @fills_its_reach(first, last) { end < first or slot > last + max_distance }
+  prove if was_full and not (first <= before.home_at(slot) <= last) {
+    end < first or slot > last + max_distance
+  }
+}
+
 pub proof fn Slots.is_only_number_at(self, slot: Int, number: u32) {
   require @is_valid(), 0 <= slot < @marks.size, @marks[slot] != marks.empty
   require number == hashes.number_of(@keys[slot])
