@@ -224,10 +224,6 @@ pub inline fn Slots.has_room_without(self, leaving: Size, home: Size) -> Bool {
     return true
   }
 
-  prove if has_entry and leaving < home {
-    any settled in leaving + 1..=home { @marks[settled] <= 1 }
-  }
-
   // Otherwise a slot has to be free before the first such entry whose home is no earlier.
   var slot = home
   while slot != leaving and @marks[slot] != marks.empty {

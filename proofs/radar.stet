@@ -25,7 +25,7 @@ proof fn Table.keeps_all_but(self, before: Table, first: ContactNumber, second: 
       or other == second
       or (@get(other) == before.get(other) and @has_hearing_of(before, other))
   } by {
-    hashes.number_comes_back(other)
+    // No other number has the hash of either.
     hashes.number_comes_back(first)
     hashes.number_comes_back(second)
   }

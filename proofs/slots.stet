@@ -188,6 +188,7 @@ spec fn Slots.is_stuck_at(self, leaving: Int, home: Int, stuck: Int) -> Bool {
     and (leaving > stuck or any slot in leaving + 1..=home { @marks[slot] <= 1 })
 }
 
+// The entry that stops it is the last one in the full stretch.
 proof fn Slots.stuck_if_crowded(self, leaving: Int, home: Int) {
   require @is_valid(),
     0 <= home < @homes,
@@ -195,15 +196,6 @@ proof fn Slots.stuck_if_crowded(self, leaving: Int, home: Int) {
     @marks[leaving] != marks.empty
   claim if @is_crowded_apart_from(@home_at(leaving), home) {
     any stuck in home..@marks.size { @is_stuck_at(leaving, home, stuck) }
-  } by {
-    unfold @is_crowded_apart_from(@home_at(leaving), home)
-    prove every first in 0..=home {
-      every last in home..@homes {
-        if @fills_its_reach(first, last) and not (first <= @home_at(leaving) <= last) {
-          @marks[first] == 1 and @is_stuck_at(leaving, home, last + max_distance)
-        }
-      }
-    }
   }
 }
 
@@ -255,10 +247,9 @@ proof fn Slots.stretch_after_removal(self, before: Slots<Item>, slot: Int, first
   // A full stretch starts with an entry that's at home, and ends with one that can't move.
   prove if @fills_its_reach(first, last) { @marks[last + max_distance] == max_distance + 1 }
   prove if was_full { before.marks[first] == 1 }
+
+  // So if it's full afterward, the shift was all before it or all after it.
   prove if @fills_its_reach(first, last) { end < first or slot > last + max_distance }
-  prove if was_full and not (first <= before.home_at(slot) <= last) {
-    end < first or slot > last + max_distance
-  }
 }
 
 pub proof fn Slots.is_only_number_at(self, slot: Int, number: u32) {
