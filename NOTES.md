@@ -6,7 +6,7 @@
 ## Rules that must always hold
 1. Every lookup agrees with a plain list of the same contacts. No contact is doubled, mixed up with another or brought back, and none leaves unless it's removed or a closing reports it.
 2. Each stored distance is its entry's true distance from home.
-3. An insertion is refused only if there's no room or a distance byte would overflow, and then the table is left as it was. So it is after a refused renumbering.
+3. An insertion is refused only if there's no room or a distance byte would overflow, and then the table is left as it was. A refused renumbering leaves it as it was too.
 4. Probes don't lengthen as the day wears on. No removal, renumbering or closing leaves a tombstone, so the distances are those of a new table with the same contacts. Choosing contacts by their order in a visit, or in a closing's reports, doesn't crowd a table either.
 5. Once the table is made, nothing that it does allocates.
 6. With 100,000 slots kept 90% full, tens of millions of operations take seconds, and a closing takes a few milliseconds at most, even if every contact is lost.
@@ -20,7 +20,7 @@
 - Each step of coasting is rounded by itself, to the nearest centimetre with halves away from zero. So a slow contact doesn't move at all in short sweeps.
 - A closing is never refused, and its caller can't stop it or change the table meanwhile.
 - Inserting a number that's in use replaces its contact, and is never refused.
-- A renumbering is refused as `unknown` if the old number isn't in the table. Otherwise it's done, with no change, if the two numbers are the same, and refused as `taken` if the new one is in use. The old number is free at once.
+- A renumbering is refused as `unknown` if the old number isn't in the table, even if the new one is the same or in use. Otherwise it's done, with no change, if the two are the same, and refused as `taken` if the new one is in use. The old number is free at once.
 - A renumbering needs no free room, and takes about as long as a removal and an insertion. It only overflows a distance if inserting the new number would once the old one had been removed.
 - "No room" means that the size equals the capacity. The spare slots past the last home don't count.
 - If a table is full and a distance would overflow too, the refusal is `full`.

@@ -26,11 +26,14 @@ fn main() {
 | `insert(number, contact)` | Stores a contact under any u32, which counts as hearing it. If the number is in use, it replaces that contact and returns it. A new number is refused with `:full` if there's no room, or with `:distance_overflow` if any entry would end up more than 254 slots from home. |
 | `get(number)` | Returns the contact, which you can change in place, or none. |
 | `remove(number)` | Takes the contact out and returns it, or returns none. |
+| `renumber(old_number, new_number)` | Gives a contact a new number, without hearing it. Its position, speeds and misses go with it, and it needs no free room. It's refused with `:unknown` if the old number isn't in the table, `:taken` if another contact has the new one, or `:distance_overflow` if any entry would end up more than 254 slots from home. A refusal changes nothing, and nor does giving a contact the number that it has. |
 | `close_sweep(length_ms, allowance, report)` | Coasts the contacts that weren't heard, and drops the lost ones, calling `report(number, loss, contact)` for each. Returns how many were `heard`, `coasted` and `lost`. |
 | `misses(number)` | Returns how many sweeps in a row the contact has missed, or none if it isn't in the table. |
 | `each(visit)` | Calls `visit(number, contact)` for every contact, in a scattered order. You can't change the table meanwhile, so collect the numbers to remove first. |
 | `distances()` | Returns the mean and the greatest distance from home. |
 | `size`, `capacity` | How many contacts it holds, and how many it has room for. |
+
+`insert` fails with a `Refusal`, and `renumber` with a `RenumberRefusal`.
 
 Leave about a tenth of the table free. It slows down as it fills, and one of 100,000 slots can refuse with `:distance_overflow` from about 98% over a day's traffic. Larger ones do so a little earlier. The hash has no secret key, so someone who chooses a few hundred contact numbers can cause that refusal at any load, for other contacts too.
 
@@ -78,7 +81,7 @@ sweep 4: 1 heard, 0 coasted, 1 lost
 
 The length is 1 to 60,000 ms and the allowance is 0 to 100 misses, and both may change from one closing to the next. The first of these that fits applies to each contact:
 
-1. If it was heard since the last closing, it stays as it is. Only `insert` hears a contact, and sets its misses to 0. A change in place through `get` doesn't.
+1. If it was heard since the last closing, it stays as it is. Only `insert` hears a contact, and sets its misses to 0. A change in place through `get` doesn't, and nor does `renumber`.
 2. If one more miss would take it over the allowance, it's lost as `:silent`.
 3. If coasting would take its east or north outside an i32, it's lost as `:out_of_range`.
 4. Otherwise it coasts, and gains a miss. East and north each move by their speed times the length, rounded to the nearest centimetre, with halves away from zero.
@@ -99,6 +102,10 @@ This runs a simulated day on 100,000 slots that are kept 90% full: 6 million arr
 
 This is a tracking program's day: 1,000 sweeps over 90,000 contacts in 100,000 slots, which is 130 million operations in a random order. The table takes 1.6 MB, and about 3 seconds on the same core when the machine is quiet. Nearly half of that is what the same loop takes on a bare array. `tmp/bench CAPACITY SWEEPS NUMBER_STEP` runs another load, unless its contact numbers would wrap round and repeat.
 
+A renumbering takes as long as a removal and an insertion together, which is about 0.2 µs on 100,000 slots at 90% load. To time both:
+
+    stet build bench/renumberings.stet -o tmp/renumberings && tmp/renumberings
+
 ## How it works
 Each slot has one byte, which is 0 if it's empty, and otherwise one more than its entry's distance from home. An insertion displaces the entries that are closer to home, a failed search stops early, where the entries are closer to home than its own would be, and a removal shifts the following entries back. Entries that run past the last home slot go into spare slots, and don't wrap around.
 
@@ -107,6 +114,7 @@ Each slot has one byte, which is 0 if it's empty, and otherwise one more than it
 - **`each` strides over the slots** (tours.stet), so that the contacts it gives first come from all over the table. In the slots' own order, removing or copying just those would crowd one end. A visit takes about 0.7 ms for 100,000 slots, and several times as long for each slot once a table is too large for the cache.
 - **One more byte counts the closings since a contact was heard** (sweeps.stet), which tells both whether it was heard and its misses. Keeping it makes the benchmark about 6% slower.
 - **A closing makes two passes** (closing.stet). The first only reads, and reports the losses in a scattered order, for the same reason as `each`. The second goes through the slots in order, and moves each entry that stays back over those that are lost, so none moves twice.
+- **A renumbering is a removal and an insertion** that keep that byte. It first works out whether the new number will fit once the old one has gone, so it never has to be undone.
 - **`insert` and `remove` are inlined,** which costs a few KB of code for each place that calls them.
 
 ## What's proved
@@ -115,15 +123,17 @@ These hold for every capacity and after any history of calls. The claims are in 
 - **Lookups agree with a plain list.** A new table finds nothing. After an insertion or a change in place, `get` finds the new contact, and after a removal it finds none. `insert` and `remove` return what `get` would have. None of these changes the answer for any other number, whether it's in the table or not. So two numbers are never taken for one another, even where a slot has only half of a hash.
 - **`size` is the number of occupied slots.** It goes up by one for a new number, down by one for each contact that's removed or lost, and otherwise stays the same.
 - **Each stored distance is true.** It's judged by the whole hash that the entry was stored with, which the proofs keep track of and the built table doesn't.
-- **Refusals are exact, and leave the table as it was.** Only a new number is refused. That's `:full` exactly when `size` equals `capacity`. Otherwise it's `:distance_overflow` exactly when its home is in a stretch of homes whose own entries already take every slot from the first of them to 254 past the last. No arrangement would then have room for it. A removal that finds nothing changes nothing either.
+- **An insertion's refusals are exact, and leave the table as it was.** Only a new number is refused. That's `:full` exactly when `size` equals `capacity`. Otherwise it's `:distance_overflow` exactly when its home is in a stretch of homes whose own entries already take every slot from the first of them to 254 past the last. No arrangement would then have room for it. A removal that finds nothing changes nothing either.
 - **Probes don't lengthen with use.** Two tables with the same capacity and numbers have the same distance in every slot, whatever has come and gone. `distances` gives the mean and the greatest of those.
 - **A search stops early.** It reads 32 slots at a time, and only goes on to the next 32 if it has passed no slot that's empty or whose entry is closer to home than its own would be.
 - **`each` visits every contact once,** with the number that it was stored under, and visits nothing else. It stops at its closure's first failure, and fails only then.
 - **A closing gives each contact what the four rules say,** once, with each step rounded as they say and no position wrapped. It adds no contact, and leaves none counted as heard. Its three counts are those of the contacts with each fate, and add up to the size before it.
 - **Each contact that leaves in a closing is reported once,** with its number, its reason and the contact as it stood, and no other is.
 - **A contact's misses, and whether it was heard, stay its own.** An insertion that stores it makes it heard, with 0 misses. No insertion or removal changes either for another number, and a change in place changes them for none. `misses` is none exactly when `get` is.
+- **A renumbered contact is the same contact.** The new number has the position, speeds and misses that the old one had, and counts as heard exactly if the old one did. The old number finds nothing, and neither `size` nor anything about another number changes.
+- **A renumbering's refusals are exact too.** It's `:unknown` exactly when the old number isn't in the table, and otherwise `:taken` exactly when another contact has the new one. With a free new number, it's `:distance_overflow` exactly when removing the contact and inserting it under that number would be refused. A refusal, or the same number twice, leaves the table as it was.
 - **No call panics,** so no index is out of range and no sum overflows.
-- **`insert`, `get`, `remove`, `misses` and `distances` never allocate, and always finish.** The same is proved of `each`, for a closure that counts and one that searches, and of `close_sweep`, for one that counts.
+- **`insert`, `get`, `remove`, `renumber`, `misses` and `distances` never allocate, and always finish.** The same is proved of `each`, for a closure that counts and one that searches, and of `close_sweep`, for one that counts.
 
 ### Where the proofs stop
 - The claims about `each` count the calls of `call_visit` (slots.stet), a one-line helper that calls your closure. It's proved to call it once with the same arguments, and to pass its failure on. That nothing else calls your closure, and that `each` fails with that same failure, is only tested. All of this is proved with this project's closures, and says nothing about what yours does.
@@ -135,6 +145,6 @@ These hold for every capacity and after any history of calls. The claims are in 
 - **The hash spreads numbers well.** The proofs allow any amount of crowding. Tests show a mean distance near 4.5 at 90% load, for the demo's traffic and for numbers that go up in common steps, such as 1, 10 or 1,024. A few steps do worse. With 65,535 the mean is 21, though nothing is refused.
 - **A visit's order is scattered.** Tests replace the contacts at evenly spaced places in a visit, and copy them to a smaller table. Nothing is refused, though dropping just the first few again and again can double the mean distance for a while.
 - **A closing's reports are scattered.** A test copies the first thousand of 90,000 to a small table.
-- **The speed.** test/day.sh runs the built demo, and checks its answers, its distances and its time at full size. test/closings.sh times a closing for five mixes of fates, and only fails at 20 ms, to allow for a busy machine.
+- **The speed.** test/day.sh runs the built demo, and checks its answers, its distances and its time at full size. test/closings.sh times a closing for five mixes of fates, and only fails at 20 ms, to allow for a busy machine. test/renumberings.sh only fails if a renumbering takes three times as long as a removal and an insertion.
 
-The tests also compare the table with a plain list (model.tests), which is written from the spec and shares none of the claims' terms. They cover small tables, crowded ones, and runs of every length up to the last spare slot, with either size of slot. They close sweeps on small and crowded tables too. test/callers.sh runs the tracker's loop above as it's shown, and checks that a bad length or allowance, and a `report` that fails or changes the table, are refused. test/sweeps.sh runs the built benchmark on four loads, and compares its checksums with those from before the table was tuned.
+The tests also compare the table with a plain list (model.tests), which is written from the spec and shares none of the claims' terms. They cover small tables, crowded ones, and runs of every length up to the last spare slot, with either size of slot. They close sweeps and renumber contacts on small and crowded tables too. test/callers.sh runs the tracker's loop above as it's shown, and checks that a bad length or allowance, and a `report` that fails or changes the table, are refused. test/sweeps.sh runs the built benchmark on four loads, and compares its checksums with those from before the table was tuned.
