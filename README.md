@@ -122,12 +122,12 @@ These hold for every capacity and after any history of calls. The claims are in 
 
 - **Lookups agree with a plain list.** A new table finds nothing. After an insertion or a change in place, `get` finds the new contact, and after a removal it finds none. `insert` and `remove` return what `get` would have. None of these changes the answer for any other number, whether it's in the table or not. So two numbers are never taken for one another, even where a slot has only half of a hash.
 - **`size` is the number of occupied slots.** It goes up by one for a new number, down by one for each contact that's removed or lost, and otherwise stays the same.
-- **Each stored distance is true.** It's judged by the whole hash that the entry was stored with, which the proofs keep track of and the built table doesn't.
-- **An insertion's refusals are exact, and leave the table as it was.** Only a new number is refused. That's `:full` exactly when `size` equals `capacity`. Otherwise it's `:distance_overflow` exactly when its home is in a stretch of homes whose own entries already take every slot from the first of them to 254 past the last. No arrangement would then have room for it. A removal that finds nothing changes nothing either.
-- **Probes don't lengthen with use.** Two tables with the same capacity and numbers have the same distance in every slot, whatever has come and gone. `distances` gives the mean and the greatest of those.
+- **Each stored distance is true.** It's how far the entry really is from its number's home.
+- **An insertion's refusals are exact, and leave the table as it was.** Only a new number is refused. That's `:full` exactly when `size` equals `capacity`. Otherwise it's `:distance_overflow` exactly when its home is too crowded: it's in a stretch of homes whose own entries already fill that stretch and the 254 slots after it.
+- **Contacts that have gone leave no trace.** Two tables with the same capacity and numbers have the same distance in every slot, whatever has come and gone. `distances` gives the mean and the greatest of those.
 - **A search stops early.** It reads 32 slots at a time, and only goes on to the next 32 if it has passed no slot that's empty or whose entry is closer to home than its own would be.
 - **`each` visits every contact once,** with the number that it was stored under, and visits nothing else. It stops at its closure's first failure, and fails only then.
-- **A closing gives each contact what the four rules say,** once, with each step rounded as they say and no position wrapped. It adds no contact, and leaves none counted as heard. Its three counts are those of the contacts with each fate, and add up to the size before it.
+- **A closing applies the four rules above to each contact, once,** with their rounding, and with no position wrapped. It adds no contact, and leaves none counted as heard. It returns how many were heard, coasted and lost, and those add up to the size before it.
 - **Each contact that leaves in a closing is reported once,** with its number, its reason and the contact as it stood, and no other is.
 - **A contact's misses, and whether it was heard, stay its own.** An insertion that stores it makes it heard, with 0 misses. No insertion or removal changes either for another number, and a change in place changes them for none. `misses` is none exactly when `get` is.
 - **A renumbered contact is the same contact.** The new number has the position, speeds and misses that the old one had, and counts as heard exactly if the old one did. The old number finds nothing, and neither `size` nor anything about another number changes.
@@ -136,14 +136,15 @@ These hold for every capacity and after any history of calls. The claims are in 
 - **`insert`, `get`, `remove`, `renumber`, `misses` and `distances` never allocate, and always finish.** The same is proved of `each`, for a closure that counts and one that searches, and of `close_sweep`, for one that counts.
 
 ### Where the proofs stop
-- The claims about `each` count the calls of `call_visit` (slots.stet), a one-line helper that calls your closure. It's proved to call it once with the same arguments, and to pass its failure on. That nothing else calls your closure, and that `each` fails with that same failure, is only tested. All of this is proved with this project's closures, and says nothing about what yours does.
-- In the same way, the claims about reports count the calls of `call_report` (closing.stet). That nothing else calls `report` is only tested.
-- The ranges of a capacity, a sweep's length and an allowance are checked at run time, in your code, unless the compiler can prove them there. Making a table can run out of memory.
+- That probes stay short isn't proved. It depends on which numbers are in the table, and the proofs allow any amount of crowding, even `:distance_overflow` at a low load.
+- What's proved of `each` and `close_sweep` is proved with this project's closures. It doesn't stop yours from allocating or panicking.
+- Visits and reports are counted at two one-line helpers, `call_visit` and `call_report`, which are proved to call the closure once with the same arguments. That nothing else calls your closure, and that `each` fails with your closure's own failure, is only tested.
+- A capacity, a sweep's length or an allowance that's out of range panics in your code, unless the compiler catches it first. Making a table can run out of memory.
 - A few of the table's own checks still run, though they're proved never to fail.
 
 ## What's only tested
-- **The hash spreads numbers well.** The proofs allow any amount of crowding. Tests show a mean distance near 4.5 at 90% load, for the demo's traffic and for numbers that go up in common steps, such as 1, 10 or 1,024. A few steps do worse. With 65,535 the mean is 21, though nothing is refused.
-- **A visit's order is scattered.** Tests replace the contacts at evenly spaced places in a visit, and copy them to a smaller table. Nothing is refused, though dropping just the first few again and again can double the mean distance for a while.
+- **The hash spreads numbers well.** Tests show a mean distance near 4.5 at 90% load, for the demo's traffic and for numbers that go up in common steps, such as 1, 10 or 1,024. A few steps do worse. With 65,535 the mean is 21, though nothing is refused.
+- **A visit's order is scattered.** Tests replace the contacts at evenly spaced places in a visit, for ten rounds, and copy them to a smaller table, and nothing is refused. Over hundreds of rounds, though, replacing or renumbering every nth contact can crowd a table that's 90% full until it refuses contacts. That's an open bug, which REVIEWS.md describes. Dropping just the first few again and again can double the mean distance for a while.
 - **A closing's reports are scattered.** A test copies the first thousand of 90,000 to a small table.
 - **The speed.** test/day.sh runs the built demo, and checks its answers, its distances and its time at full size. test/closings.sh times a closing for five mixes of fates, and only fails at 20 ms, to allow for a busy machine. test/renumberings.sh only fails if a renumbering takes three times as long as a removal and an insertion.
 
