@@ -52,3 +52,49 @@ All of it was through programs that import the package.
 - **Renumbering the first or the last few of a visit,** again and again. The mean reached 8.4, and nothing was refused.
 - **Misuse.** The compiler refuses a renumbering during a visit or while a contact is being changed in place, and a `report` that reads the table.
 - **Size and speed.** A table of 2^30 slots with 2,000 contacts gave the right answers. A renumbering took as long as a removal and an insertion on 1,000 to a million slots. The demo and the closings took about as long as README.md says.
+
+## 2027-01-06, second review, at 22f1a52
+I looked where the first review didn't, and found one more bug, and no wrong answer from any call. The first review's bug and its three questions are still open.
+
+### Bug: keeping the first few reports of each closing makes a nearly empty table refuse contacts
+It breaks the same rule as the first review's bug. But it needs no particular spacing and no high load, and a closing's reports cause it as well as a visit.
+
+**Input.** Track 80,000 contacts in a table of 100,000. In each sweep the oldest 8,000 go silent, and 8,000 arrive with the next numbers. Keep the first ten that each closing reports in a second table of 100,000.
+
+```stet
+import harbour/radar { Contact, Table }
+
+fn main() {
+  still = Contact { east_cm: 0, north_cm: 0, east_cm_per_s: 0, north_cm_per_s: 0 }
+  var table = Table(100_000), kept = Table(100_000)
+  for sweep in 0..9_000 {
+    for number in sweep * 8_000..sweep * 8_000 + 80_000 { _ = table.insert(u32(number), still) }
+    var order = List<u32>()
+    _ = table.close_sweep(2_500, 0, (number, _, _) => order.push(number))
+    Console.print("sweep {sweep}: {kept.size} kept, {kept.distances()}")
+    for number in order.first_items(10) { _ = kept.insert(number, still) }
+  }
+}
+```
+
+**The right answer.** All 89,990 are kept, with a mean distance near 4.5 at the end. Rule 4 of NOTES.md says that "choosing contacts by their order in a visit, or in a closing's reports, doesn't crowd a table either". Keeping the ten lowest numbers of each closing instead does end at 4.5, with no refusal.
+
+**What it did.** `kept.insert` was refused with `:distance_overflow` when `kept` was 28% full. Two small changes to the program bring that down to 3%:
+
+| Kept from each sweep | First refused in sweep | Contacts in `kept` | Mean distance |
+|-|-|-|-|
+| The first ten reports, as above | 2,805 | 28,040 | 80 |
+| The first report | 3,179 | 3,178 | 56 |
+| The first ten of a visit after the closing | 813 | 3,087 | 99 |
+
+At 2.5 s a sweep, that's between half an hour and a little over two hours.
+
+It also happens when a random tenth go silent in each sweep. Keeping the first contact of each visit was then refused with just 502 in the table, and the last reports did as badly as the first. The first 100 reports took the mean to 32 with no refusal, and the first 1,000, which is what the project's test takes, did little harm. Reports picked at random kept the mean under 5.
+
+### What else I tried
+- **A very large table, filled.** In 100 million slots I inserted 90 million contacts, coasted half, renumbered all, and lost half. The counts were right, as were the numbers and the positions that I checked in every report and visit.
+- **High loads.** With 6 million random replacements, tables of 100,000 and 10 million slots refused nothing at 90%, 95%, 96% or 97%. Both refused a few at 98%, as README.md warns.
+- **More patterns of numbers,** through a copy of the hash, at 90% load. I tried 18 steps on capacities from 1,000 to 300,000, eight bad steps on up to 5 million, and about 330,000 large steps, such as the multiples of 65,535 and 65,537. I also tried numbers shaped like ships' identities, four-letter signs, and counters in BCD, in Gray code and with their bytes or bits reversed. All fit. The worst mean was 28, for a step of 65,535 in 145,500 slots.
+- **Copies.** Sixteen tasks each copied one table, then renumbered and lost every contact of the copy. The original was unchanged.
+- **A strict importer.** A caller with `must not panic` and `claim never allocates` passed `stet prove` and `stet release`. README.md's first example runs as it's shown.
+- **The benchmarks.** Their smallest loads run, and arguments just out of range get the usage message. On four loads, a development build and a run under valgrind gave the ordinary build's checksums. A closing of 10 million slots took 0.4 to 1.0 s while the machine had other work, where README.md says 0.1 to 0.8 s.
