@@ -1,0 +1,122 @@
+// Runs trackers that choose contacts by their places in a visit or among a closing's reports, at
+// full size and for thousands of sweeps. No call may be refused, and no table may end up crowded.
+import radar { Contact, ContactNumber, Table }
+
+type End = first | last
+type Change = renumber | reinsert
+
+const still = Contact { east_cm: 0, north_cm: 0, east_cm_per_s: 0, north_cm_per_s: 0 }
+
+fn main() -> u8 {
+  verdicts = [
+    check("first ten of each visit", 1.0, () => keep_from_visits()),
+    check("first ten reports", 8.0, () => keep_from_reports(:first, 10)),
+    check("last ten reports", 8.0, () => keep_from_reports(:last, 10)),
+    check("first report", 1.0, () => keep_from_reports(:first, 1)),
+    check("first of each new table", 1.0, () => keep_from_new_tables()),
+    check("every 147th renumbered", 8.0, () => change_every_nth(:renumber, 100_000, 147, 1_000)),
+    check("every 147th reinserted", 8.0, () => change_every_nth(:reinsert, 100_000, 147, 1_000)),
+    check("every 237th renumbered", 8.0, () => change_every_nth(:renumber, 100_000, 237, 1_000)),
+    check("every 1,000th", 8.0, () => change_every_nth(:renumber, 100_000, 1_000, 3_000)),
+    check("every 100th of 110,000", 8.0, () => change_every_nth(:renumber, 110_000, 100, 2_000)),
+    check("every 500th of 131,072", 8.0, () => change_every_nth(:renumber, 131_072, 500, 2_000)),
+  ]
+
+  if verdicts.has(false) { 1 } else { 0 }
+}
+
+// Whether the tracker runs to its end, and gives a mean distance that's under the limit.
+fn check<E: Shown>(name: Str, limit: F64, track: fn() -> F64 fails E) -> Bool {
+  mean = track() catch refusal {
+    Console.print("{name}: refused, since {refusal}")
+    return false
+  }
+
+  Console.print("{name}: a mean distance of {mean.to_fixed(2)}, where the limit is {limit}")
+  mean < limit
+}
+
+fn keep_from_visits() -> F64 {
+  var table = Table(100_000), kept = Table(100_000)
+  for sweep in 0..1_000 {
+    hear(edit table, 8_000 * sweep, 80_000)
+    _ = close(edit table)
+    keep(edit kept, visit(table)[..10])
+  }
+
+  kept.distances().mean
+}
+
+fn keep_from_reports(end: End, count: Size) -> F64 {
+  var table = Table(1_000), kept = Table(100_000)
+  for sweep in 0..9_000 {
+    hear(edit table, 80 * sweep, 800)
+    reported = close(edit table)
+    if reported.size != if sweep == 0 { 0 } else { 80 } { panic("sweep {sweep} lost {reported}") }
+    keep(edit kept, match end {
+      :first => reported.first_items(count)
+      :last => reported.last_items(count)
+    })
+  }
+
+  if kept.size != 8_999 * count { panic("{kept.size} were kept") }
+  kept.distances().mean
+}
+
+fn keep_from_new_tables() -> F64 {
+  var kept = Table(100_000)
+  for batch in 0..9_000 {
+    var table = Table(1_000)
+    hear(edit table, 900 * batch, 900)
+    keep(edit kept, visit(table)[..1])
+  }
+
+  if kept.size != 9_000 { panic("{kept.size} were kept") }
+  kept.distances().mean
+}
+
+// Returns the worst mean distance that any round leaves.
+fn change_every_nth(change: Change, capacity: radar.Capacity, spacing: Int, rounds: Int) -> F64 {
+  size = capacity * 9 / 10
+  var table = Table(capacity), newest = ContactNumber(size), worst = 0.0
+  hear(edit table, 1, size)
+  for _ in 0..rounds {
+    visited = visit(table)
+    for place in spacing - 1..visited.size by spacing {
+      newest += 1
+      match change {
+        :renumber => table.renumber(visited[place], newest)
+        :reinsert => {
+          contact = table.remove(visited[place]) else panic("a contact that was visited is missing")
+          _ = table.insert(newest, contact)
+        }
+      }
+    }
+
+    if table.size != size { panic("a round left {table.size} contacts") }
+    worst = max(worst, table.distances().mean)
+  }
+
+  if newest != size + rounds * (size / spacing) { panic("the last number was {newest}") }
+  worst
+}
+
+fn hear(edit table: Table, first: Int, count: Int) {
+  for number in first..first + count { _ = table.insert(ContactNumber(number), still) }
+}
+
+fn keep(edit table: Table, numbers: [ContactNumber]) {
+  for number in numbers { _ = table.insert(number, still) }
+}
+
+fn visit(table: Table) -> List<ContactNumber> {
+  var visited = List<ContactNumber>()
+  table.each((number, _) => visited.push(number))
+  visited
+}
+
+fn close(edit table: Table) -> List<ContactNumber> {
+  var reported = List<ContactNumber>()
+  _ = table.close_sweep(2_500, 0, (number, _, _) => reported.push(number))
+  reported
+}
