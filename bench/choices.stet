@@ -1,6 +1,7 @@
 // Runs trackers that choose contacts by their places in a visit or among a closing's reports, at
 // full size and for thousands of sweeps. No call may be refused, and no table may end up crowded.
 import radar { Contact, ContactNumber, Table }
+import random
 
 type End = first | last
 type Change = renumber | reinsert
@@ -8,7 +9,7 @@ type Change = renumber | reinsert
 const still = Contact { east_cm: 0, north_cm: 0, east_cm_per_s: 0, north_cm_per_s: 0 }
 
 fn main() -> u8 {
-  verdicts = [
+  var verdicts: List<Bool> = [
     check("first ten of each visit", 1.0, () => keep_from_visits()),
     check("first ten reports", 8.0, () => keep_from_reports(:first, 10)),
     check("last ten reports", 8.0, () => keep_from_reports(:last, 10)),
@@ -21,6 +22,16 @@ fn main() -> u8 {
     check("every 100th of 110,000", 8.0, () => change_every_nth(:renumber, 110_000, 100, 2_000)),
     check("every 500th of 131,072", 8.0, () => change_every_nth(:renumber, 131_072, 500, 2_000)),
   ]
+
+  // Which spacings would do harm depends on the capacity, so both are drawn.
+  var rng = random.new(1)
+  for _ in 0..12 {
+    capacity = rng.between(50_000, 150_000)
+    spacing = rng.between(2, 500)
+    verdicts.push(check("one in {spacing} of {capacity}", 8.0, () => {
+      change_every_nth(:renumber, capacity, spacing, 500)
+    }))
+  }
 
   if verdicts.has(false) { 1 } else { 0 }
 }
