@@ -7,7 +7,7 @@ import ./marks
 import ./radar { Contact, ContactNumber }
 import ./slots { Slots }
 import ./sweeps { Fate, Loss, Sweep }
-import ./tours { Tour }
+import ./tours { Seed, Tour, leg_size }
 
 // What a closing did with the contacts. These add up to the table's size before it.
 pub data Tally { heard: Size, coasted: Size, lost: Size }
@@ -17,6 +17,7 @@ pub data Tally { heard: Size, coasted: Size, lost: Size }
 pub fn report_losses(
   entries: Slots<Contact>,
   sweep: Sweep,
+  seed: Seed,
   report: fn(ContactNumber, Loss, Contact),
 ) {
   claim before call_report(number, loss, contact, _) {
@@ -34,22 +35,24 @@ pub fn report_losses(
   }
 
   span = entries.span()
-  tour = Tour(entries.marks.size)
-  var slot: Size = 0
-  for turn in 0..tour.length {
-    invariant slot < tour.length and (turn == tour.length or tour.turn_of(slot) == turn)
-    invariant if entries.is_valid() { has_reported_before(entries, sweep, tour, turn) }
+  tour = Tour(entries.marks.size, seed)
+  for leg in 0..tour.legs() {
+    invariant if entries.is_valid() { has_reported_before(entries, sweep, tour, leg * leg_size) }
 
-    proof tour.takes_turns(slot)
-    if slot < entries.marks.size and entries.marks[slot] != marks.empty {
-      if sweep.fate(entries.items[slot], entries.ages[slot]) is :lost(loss) {
-        number = hashes.number_of(entries.hash_at(slot, span))
-        proof if entries.is_valid() { entries.is_only_number_at(slot, number) }
-        call_report(number, loss, entries.items[slot], report)
+    for lane, slot in tour.slots_in(leg) {
+      invariant if entries.is_valid() {
+        has_reported_before(entries, sweep, tour, leg * leg_size + lane)
+      }
+
+      proof tour.takes_turns(leg, lane)
+      if slot < entries.marks.size and entries.marks[slot] != marks.empty {
+        if sweep.fate(entries.items[slot], entries.ages[slot]) is :lost(loss) {
+          number = hashes.number_of(entries.hash_at(slot, span))
+          proof if entries.is_valid() { entries.is_only_number_at(slot, number) }
+          call_report(number, loss, entries.items[slot], report)
+        }
       }
     }
-
-    slot = tour.next(slot)
   }
 }
 

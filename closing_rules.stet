@@ -35,7 +35,7 @@ spec fn is_lost_before(
   tour: Tour,
   turn: Int,
 ) -> Bool {
-  require entries.marks.size <= tour.length
+  require entries.marks.size <= tour.length()
 
   entries.slot_of(hashes.of(number)) is some(slot)
     and fate_at(entries, sweep, slot) is some(:lost(_))

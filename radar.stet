@@ -12,6 +12,7 @@ import ./hashes { Hash }
 import ./marks { max_distance }
 import ./slots { Slots }
 import ./sweeps { Fate, Sweep, just_heard }
+import ./tours { Seed }
 
 pub type ContactNumber = u32
 
@@ -60,8 +61,13 @@ RenumberRefusal is Shown {
 // Robin Hood's rule keeps the entries in the order of their homes, each as early as it can be. Only
 // the first `capacity` slots are homes. The rest take what spills past the last of them, so that a
 // run of entries never wraps around, and always ends at an empty slot.
-pub type Table { pub readonly capacity: Capacity, pub readonly size: Size, slots: Slots<Contact> }
-  where size <= capacity, slots.homes == capacity
+pub type Table {
+  pub readonly capacity: Capacity,
+  pub readonly size: Size,
+  slots: Slots<Contact>,
+  // Picks the order of a visit and of reports. Each call that moves entries has to stir it.
+  seed: Seed,
+} where size <= capacity, slots.homes == capacity
   claim @slots.is_valid()
   claim @size == marks.occupied(@slots.marks)
   claim every pub method except [get] { @capacity == old @capacity }
@@ -71,7 +77,7 @@ pub fn Table.new(capacity: Capacity) -> Table {
   claim every number: ContactNumber { result.get(number) is none }
 
   unused = Contact { east_cm: 0, north_cm: 0, east_cm_per_s: 0, north_cm_per_s: 0 }
-  Table { capacity, size: 0, slots: Slots(capacity, unused) }
+  Table { capacity, size: 0, slots: Slots(capacity, unused), seed: 0 }
 }
 
 // Returns the contact itself and not a copy, so "if edit table.get(number) is some(contact)" can
@@ -134,6 +140,7 @@ pub inline fn Table.insert(edit self, number: ContactNumber, contact: Contact) -
   if @size == @capacity { fail :full }
   if not @slots.add(hash, contact, just_heard) { fail :distance_overflow }
   @size += 1
+  @seed = tours.stir(@seed, hash)
   proof @keeps_others(old self, number)
   none
 }
@@ -162,6 +169,7 @@ pub inline fn Table.remove(edit self, number: ContactNumber) -> Contact? {
   proof @slots.after_removal(old @slots, slot, hashes.of(number))
   proof @slots.crowded_after_removal(old @slots, slot)
   @size -= 1
+  @seed = tours.stir(@seed, hashes.of(number))
   proof @keeps_others(old self, number)
   removed
 }
@@ -213,6 +221,7 @@ pub simd fn Table.renumber(edit self, old_number: ContactNumber, new_number: Con
   proof @slots.after_removal(old @slots, slot, hashes.of(old_number))
   proof @slots.crowded_after_removal(old @slots, slot)
   if not @slots.add(hash, contact, age) { panic("there was room for the new number") }
+  @seed = tours.stir(@seed, hash)
   proof @keeps_all_but(old self, old_number, new_number)
 }
 
@@ -220,7 +229,7 @@ pub simd fn Table.renumber(edit self, old_number: ContactNumber, new_number: Con
 // and gains a miss, unless that would take it over the allowance or out of range, and then it's
 // lost.
 //
-// `report` is given each lost contact as it was before this closing, in a scattered order.
+// `report` is given each lost contact as it was before this closing, in a shuffled order.
 pub fn Table.close_sweep(
   edit self,
   length_ms: SweepMs,
@@ -244,7 +253,7 @@ pub fn Table.close_sweep(
   }
 
   sweep = Sweep { length_ms, allowance }
-  closing.report_losses(@slots, sweep, report)
+  closing.report_losses(@slots, sweep, @seed, report)
   @apply_fates(sweep)
 }
 
@@ -253,6 +262,7 @@ pub fn Table.close_sweep(
 fn Table.apply_fates(edit self, sweep: Sweep) -> Tally {
   tally = closing.apply(edit @slots, sweep)
   @size -= tally.lost
+  @seed = tours.stir(@seed, 0)
   tally
 }
 
@@ -274,8 +284,8 @@ spec fn Table.has_closed(self, earlier: Table, sweep: Sweep, number: ContactNumb
   }
 }
 
-// Calls visit with each contact and its number, in an order that's scattered over the table. It
-// stops at the first call that fails.
+// Calls visit with each contact and its number, in a shuffled order. It stops at the first call
+// that fails.
 pub fn Table.each<E>(self, visit: fn(ContactNumber, Contact) fails E) fails E {
   // Each number in the table is visited once, with its own contact, and no other number is.
   claim before slots.call_visit<Contact>(number, contact, _) { @get(number) == contact }
@@ -289,7 +299,7 @@ pub fn Table.each<E>(self, visit: fn(ContactNumber, Contact) fails E) fails E {
   claim before slots.call_visit { not slots.call_visit failed }
   claim fails == slots.call_visit failed
 
-  @slots.each(visit)
+  @slots.each(@seed, visit)
 }
 
 // Measures how far the entries are from home, by reading every slot's byte.

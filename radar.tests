@@ -21,7 +21,7 @@ fn numbers_at(home: Int, capacity: Capacity, count: Int) -> List<ContactNumber> 
 
 // A table has no `==`, since part of it only exists in proofs. This compares all the rest.
 fn is_same(a: Table, b: Table) -> Bool {
-  (a.capacity, a.size, a.slots.homes) == (b.capacity, b.size, b.slots.homes)
+  (a.capacity, a.size, a.seed, a.slots.homes) == (b.capacity, b.size, b.seed, b.slots.homes)
     and a.slots.marks == b.slots.marks
     and a.slots.lows == b.slots.lows
     and a.slots.highs == b.slots.highs

@@ -126,7 +126,7 @@ spec fn Slots.has_visited_before(self, tour: Tour, turn: Int) -> Bool {
 }
 
 spec fn Slots.is_before(self, number: u32, tour: Tour, turn: Int) -> Bool {
-  require @marks.size <= tour.length
+  require @marks.size <= tour.length()
 
   @slot_of(hashes.of(number)) is some(slot) and tour.turn_of(slot) < turn
 }

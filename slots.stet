@@ -7,7 +7,7 @@ import ./hashes { Hash }
 import ./marks { Mark, max_distance, window_size }
 import ./rows { Part, row_size }
 import ./sweeps { Age, just_heard }
-import ./tours { Tour }
+import ./tours { Seed, Tour, leg_size }
 
 // A slot is the same position in each of the lists, and the rest of it only means something while
 // its mark isn't empty. `lows` and `highs` have the halves of its hash. With enough homes, the high
@@ -54,8 +54,8 @@ pub fn Slots.new(homes: Int, unused: Item) -> Slots<Item> {
   }
 }
 
-// Calls visit with each entry's number and item, in an order that's scattered over the slots.
-pub fn Slots.each<Item: Plain, E>(self, visit: fn(u32, Item) fails E) fails E {
+// Calls visit with each entry's number and item, in the order that the seed picks.
+pub fn Slots.each<Item: Plain, E>(self, seed: Seed, visit: fn(u32, Item) fails E) fails E {
   claim before call_visit<Item>(number, item, _) {
     if @is_valid() { identical(@item_for(hashes.of(number)), some(item)) }
   }
@@ -65,20 +65,20 @@ pub fn Slots.each<Item: Plain, E>(self, visit: fn(u32, Item) fails E) fails E {
   claim fails == call_visit failed
 
   span = @span()
-  tour = Tour(@marks.size)
-  var slot: Size = 0
-  for turn in 0..tour.length {
-    invariant slot < tour.length and (turn == tour.length or tour.turn_of(slot) == turn)
-    invariant if @is_valid() { @has_visited_before(tour, turn) }
+  tour = Tour(@marks.size, seed)
+  for leg in 0..tour.legs() {
+    invariant if @is_valid() { @has_visited_before(tour, leg * leg_size) }
 
-    proof tour.takes_turns(slot)
-    if slot < @marks.size and @marks[slot] != marks.empty {
-      number = hashes.number_of(@hash_at(slot, span))
-      proof if @is_valid() { @is_only_number_at(slot, number) }
-      call_visit(number, @items[slot], visit)
+    for lane, slot in tour.slots_in(leg) {
+      invariant if @is_valid() { @has_visited_before(tour, leg * leg_size + lane) }
+
+      proof tour.takes_turns(leg, lane)
+      if slot < @marks.size and @marks[slot] != marks.empty {
+        number = hashes.number_of(@hash_at(slot, span))
+        proof if @is_valid() { @is_only_number_at(slot, number) }
+        call_visit(number, @items[slot], visit)
+      }
     }
-
-    slot = tour.next(slot)
   }
 }
 

@@ -1,33 +1,120 @@
-// An order for going through the slots, in which any part of the way is spread over all of them.
+// A shuffled order for going through the slots, which needs no list of them.
 //
-// Slots are in the order of their homes. If a visit took them one after another, a caller that
-// removed or copied the first contacts that it was given would crowd one end of a table.
+// Slots are in the order of their homes. If a place in a visit always meant the same few slots, a
+// caller that kept choosing that place would get much the same hashes, and crowd a table with them.
+// So the order has to pass for a random one, and has to change whenever the slots' entries do.
 
 part proofs/tours
 
-// A tour starts at slot 0, and strides round a circle of `length` slots until it has been to each.
-// The two are neighbouring Fibonacci numbers, so each stride ends in one of the widest gaps left.
-pub type Tour { pub readonly length: Size, stride: Size } where stride < length <= 1 << 34
-  claim (@length * @length - @length * @stride - @stride * @stride).abs() == 1
+import ./hashes { Hash }
 
-// Its circle has at least this many slots, and the caller has to skip any others.
-pub fn Tour.new(count: Size) -> Tour {
+// Picks a tour's order.
+pub type Seed = u64
+
+const golden_ratio: u64 = 0x9e37_79b9_7f4a_7c15
+
+// The next seed, once the entry with this hash has come or gone. A count of the changes wouldn't
+// do, since all the tables that had had as many would share their tours.
+pub fn stir(seed: Seed, hash: Hash) -> Seed { (seed +% u64(hash) +% 1) *% golden_ratio }
+
+// The slots are laid out in the rows of a square grid. A tour shuffles the grid, and reads it one
+// square tile after another. Each tile is a leg of the tour, and each of its cells has a lane.
+pub type Tour { tiles_across: u32, keys: [u32; rounds] } where 1 <= tiles_across <= 1 << 14
+
+const tile_side = 8
+pub const leg_size = tile_side * tile_side
+
+// Four rounds of shuffling would still put some contacts of a small table first more often than
+// others.
+const rounds = 6
+
+data Cell { row: u32, column: u32 }
+
+// Its grid has at least this many slots, and the caller has to skip any others.
+pub fn Tour.new(count: Size, seed: Seed) -> Tour {
   require count <= 1 << 33
-  claim result.length >= count
+  claim result.legs() * leg_size >= count
 
-  var tour = Tour { length: 2, stride: 1 }
-  while tour.length < count {
-    decreases (1 << 34) - tour.length
-
-    tour = Tour { length: tour.length + tour.stride, stride: tour.length }
-  }
-
-  tour
+  var keys: [u32; rounds] = [0; rounds]
+  for i in 0..keys.size { keys[i] = key_from(seed +% u64(i) *% golden_ratio) }
+  Tour { tiles_across: u32(count.isqrt() / tile_side + 1), keys }
 }
 
-pub fn Tour.next(self, slot: Size) -> Size {
-  require slot < @length
-  claim result < @length
+// Mixes as SplitMix64 does, so that seeds that are alike have unrelated keys.
+fn key_from(seed: Seed) -> u32 {
+  once = (seed ^ (seed >> 30)) *% 0xbf58_476d_1ce4_e5b9
+  twice = (once ^ (once >> 27)) *% 0x94d0_49bb_1331_11eb
+  u32(twice >> 32)
+}
 
-  if slot + @stride < @length { slot + @stride } else { slot + @stride - @length }
+pub fn Tour.legs(self) -> Size { Int(@tiles_across) * Int(@tiles_across) }
+
+fn Tour.side(self) -> u32 { @tiles_across * tile_side }
+
+// Shuffles one tile's cells by a Feistel network. Each round is done for all of them before the
+// next, since one cell's rounds have to wait for each other.
+pub simd fn Tour.slots_in(self, leg: Size) -> [Size; leg_size] {
+  require leg < @legs()
+  claim every lane, slot in result { slot == @slot_at(leg, lane) }
+
+  var rows: [u32; leg_size] = [0; leg_size], columns: [u32; leg_size] = [0; leg_size]
+  for lane in 0..leg_size {
+    invariant every done in 0..lane { @has_lane(rows, columns, leg, done, 0) }
+
+    cell = @cell_at(leg, lane)
+    rows[lane] = cell.row
+    columns[lane] = cell.column
+  }
+
+  for round, key in @keys {
+    invariant every lane in 0..leg_size { @has_lane(rows, columns, leg, lane, round) }
+
+    for lane in 0..leg_size {
+      invariant every other in 0..leg_size {
+        @has_lane(rows, columns, leg, other, round + Int(other < lane))
+      }
+
+      cell = @after_round(Cell { row: rows[lane], column: columns[lane] }, key)
+      rows[lane] = cell.row
+      columns[lane] = cell.column
+    }
+  }
+
+  var slots: [Size; leg_size] = [0; leg_size]
+  for lane in 0..leg_size {
+    invariant every done in 0..lane { slots[done] == @slot_at(leg, done) }
+
+    slots[lane] = @slot_in(Cell { row: rows[lane], column: columns[lane] })
+  }
+
+  slots
+}
+
+inline fn Tour.cell_at(self, leg: Size, lane: Size) -> Cell {
+  require leg < @legs(), lane < leg_size
+  claim @has_cell(result)
+
+  Cell {
+    row: u32(leg) / @tiles_across * tile_side + u32(lane) / tile_side,
+    column: u32(leg) % @tiles_across * tile_side + u32(lane) % tile_side,
+  }
+}
+
+inline fn Tour.slot_in(self, cell: Cell) -> Size {
+  Size(u64(cell.row) * u64(@side()) + u64(cell.column))
+}
+
+// Rotates each row by its own amount, and then turns the rows into columns. The sums wrap so that
+// they need no checks, and so that the smaller of the two is the one that's in the grid.
+inline fn Tour.after_round(self, cell: Cell, key: u32) -> Cell {
+  moved = cell.column +% @rotation(cell.row, key)
+  Cell { row: min(moved, moved -% @side()), column: cell.row }
+}
+
+// Scales 15 mixed bits to the side, which is as many as leave room for the product.
+inline fn Tour.rotation(self, row: u32, key: u32) -> u32 {
+  claim result < @side()
+
+  mixed = (row ^ key) *% 0x21f0_aaad
+  (((mixed ^ (mixed >> 16)) & 0x7fff) * @side()) >> 15
 }

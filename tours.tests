@@ -1,16 +1,19 @@
 type SmallCount = Int where 0 <= it <= 2_000
 
-test "a tour goes to every slot once" (count: SmallCount) {
-  tour = Tour(count)
-  var slots = List<Int>(), slot: Size = 0
-  for _ in 0..tour.length {
-    slots.push(slot)
-    slot = tour.next(slot)
+fn Tour.slots(self) -> List<Int> {
+  var slots = List<Int>()
+  for leg in 0..@legs() {
+    for slot in @slots_in(leg) { slots.push(slot) }
   }
 
-  expect tour.length >= count and slots.sorted() == List.filled_by(tour.length, i => i)
+  slots
+}
+
+test "a tour goes to every slot once" (count: SmallCount, seed: Seed) {
+  slots = Tour(count, seed).slots()
+  expect slots.size >= count and slots.sorted() == List.filled_by(slots.size, i => i)
 }
 
 test "the largest table's tour doesn't go far out of its way" {
-  expect 1 << 32 < Tour((1 << 32) + 254).length < 1 << 33
+  expect 1 << 32 < Tour((1 << 32) + 254, 0).legs() * leg_size < 1 << 33
 }
