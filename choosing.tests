@@ -1,7 +1,7 @@
 // Trackers that only have time for some contacts, and choose them by their places in a visit or
 // among a closing's reports. These only use the table's public calls.
 import random
-import ./cases { hear }
+import ./cases { at, hear }
 import ./radar { Capacity, ContactNumber, Table }
 
 // A table whose contacts are numbered as they appear.
@@ -126,4 +126,45 @@ test "contacts that are taken from the same places of an emptying table spread l
   }
 
   expect_spread(taken)
+}
+
+type Call = insert | remove | renumber | close_sweep
+
+// Otherwise a tracker that only ever made that one call would keep choosing the same slots.
+test "each call that moves entries shuffles the contacts that it leaves alone" {
+  var tracker = Tracker(100_000, 20, 0)
+  _ = close(edit tracker.table)
+  others = visit(tracker.table).filter(number => number != 1)
+  match each(Call.all) {
+    :insert => tracker.admit(1)
+    :remove => tracker.remove([1])
+    :renumber => tracker.renumber([1])
+    :close_sweep => {
+      hear(edit tracker.table, others)
+      expect close(edit tracker.table) == [1]
+    }
+  }
+
+  expect visit(tracker.table).filter(number => others.has(number)) != others
+}
+
+// Returns a visit, and the reports of the closing after it.
+fn orders_after_some_calls() -> (List<ContactNumber>, List<ContactNumber>) {
+  still = at(0, 0, 0, 0)
+  var table = Table(1_000), reported = List<ContactNumber>()
+  for number in 1..=900 { _ = table.insert(ContactNumber(number), still) }
+  _ = close(edit table)
+  for number in 2..=900 by 2 { _ = table.insert(ContactNumber(number), still) }
+  table.renumber(2, 5_000)
+  visited = visit(table)
+  tally = table.close_sweep(2_500, 0, (number, _, _) => reported.push(number))
+  expect (tally.heard, tally.coasted, tally.lost) == (450, 0, 450)
+  (visited, reported)
+}
+
+test "the same calls give the same visit and the same reports" {
+  (visited, reported) = orders_after_some_calls()
+  expect orders_after_some_calls() == (visited, reported)
+  expect visited.sorted() == [1] + List.filled_by(898, i => ContactNumber(i + 3)) + [5_000]
+  expect reported.sorted() == List.filled_by(450, i => ContactNumber(2 * i + 1))
 }
