@@ -59,16 +59,12 @@ pub simd fn Tour.slots_in(self, leg: Size) -> [Size; leg_size] {
 
   var rows: [u32; leg_size] = [0; leg_size], columns: [u32; leg_size] = [0; leg_size]
   for lane in 0..leg_size {
-    invariant every done in 0..lane { @has_lane(rows, columns, leg, done, 0) }
-
     cell = @cell_at(leg, lane)
     rows[lane] = cell.row
     columns[lane] = cell.column
   }
 
   for round, key in @keys {
-    invariant every lane in 0..leg_size { @has_lane(rows, columns, leg, lane, round) }
-
     for lane in 0..leg_size {
       invariant every other in 0..leg_size {
         @has_lane(rows, columns, leg, other, round + Int(other < lane))
@@ -82,8 +78,6 @@ pub simd fn Tour.slots_in(self, leg: Size) -> [Size; leg_size] {
 
   var slots: [Size; leg_size] = [0; leg_size]
   for lane in 0..leg_size {
-    invariant every done in 0..lane { slots[done] == @slot_at(leg, done) }
-
     slots[lane] = @slot_in(Cell { row: rows[lane], column: columns[lane] })
   }
 

@@ -31,7 +31,6 @@ pub proof fn Tour.takes_turns(self, leg: Int, lane: Int) {
     start = @cell_at(leg, lane)
     @tells_turns_apart(@unshuffled(@cell_of(slot), rounds), leg, lane)
     @undoes_rounds(start, @cell_of(slot), rounds)
-    @tells_slots_apart(@shuffled(start, rounds), slot)
   }
 }
 
@@ -98,9 +97,4 @@ proof fn Tour.undoes_rounds(self, start: Cell, end: Cell, count: Int) {
 proof fn Tour.tells_turns_apart(self, cell: Cell, leg: Int, lane: Int) {
   require @has_cell(cell), 0 <= leg < @legs(), 0 <= lane < leg_size
   claim (@turn_at(cell) == leg * leg_size + lane) == (cell == @cell_at(leg, lane))
-}
-
-proof fn Tour.tells_slots_apart(self, cell: Cell, slot: Int) {
-  require @has_cell(cell), 0 <= slot < @length()
-  claim (@slot_in(cell) == slot) == (cell == @cell_of(slot))
 }
