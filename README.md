@@ -29,13 +29,15 @@ fn main() {
 | `renumber(old_number, new_number)` | Gives a contact a new number, without hearing it. Its position, speeds and misses go with it, and it needs no free room. It's refused with `:unknown` if the old number isn't in the table, `:taken` if another contact has the new one, or `:distance_overflow` if any entry would end up more than 254 slots from home. A refusal changes nothing, and nor does giving a contact the number that it has. |
 | `close_sweep(length_ms, allowance, report)` | Coasts the contacts that weren't heard, and drops the lost ones, calling `report(number, loss, contact)` for each. Returns how many were `heard`, `coasted` and `lost`. |
 | `misses(number)` | Returns how many sweeps in a row the contact has missed, or none if it isn't in the table. |
-| `each(visit)` | Calls `visit(number, contact)` for every contact, in a scattered order. You can't change the table meanwhile, so collect the numbers to remove first. |
+| `each(visit)` | Calls `visit(number, contact)` for every contact, in a shuffled order. You can't change the table meanwhile, so collect the numbers to remove first. |
 | `distances()` | Returns the mean and the greatest distance from home. |
 | `size`, `capacity` | How many contacts it holds, and how many it has room for. |
 
 `insert` fails with a `Refusal`, and `renumber` with a `RenumberRefusal`.
 
 Leave about a tenth of the table free. It slows down as it fills, and one of 100,000 slots can refuse with `:distance_overflow` from about 98% over a day's traffic. Larger ones do so a little earlier. The hash has no secret key, so someone who chooses a few hundred contact numbers can cause that refusal at any load, for other contacts too.
+
+If you only have time for some contacts, take the first few of a visit or of a closing's reports, or every nth. They spread as well as contacts that are chosen at random, in this table or in another. The order is shuffled anew whenever a contact is added, removed or renumbered, and by each closing. The same calls give the same order on every run.
 
 The system only backs the table's memory as it's first written. So a table that's too large for the memory that's free may be made without complaint, and run out as it fills.
 
@@ -86,7 +88,7 @@ The length is 1 to 60,000 ms and the allowance is 0 to 100 misses, and both may 
 3. If coasting would take its east or north outside an i32, it's lost as `:out_of_range`.
 4. Otherwise it coasts, and gains a miss. East and north each move by their speed times the length, rounded to the nearest centimetre, with halves away from zero.
 
-`report` gets each lost contact as it stood before the closing, in no order that you can rely on. It can't fail, and can't read or change the table.
+`report` gets each lost contact as it stood before the closing, in a shuffled order. It can't fail, and can't read or change the table.
 
 **What a closing costs.** It goes over every slot twice, so its time depends on the capacity, and hardly on how many are lost. On 100,000 slots at 90% load it takes about 1 ms if every contact is heard or every one is lost, about 3 ms if they all coast, and about 4 ms for a random mix of the three, plus the time in your `report`. Ten million slots take 0.1 to 0.8 s. It allocates nothing unless `report` does. To time it on your machine:
 
@@ -111,9 +113,9 @@ Each slot has one byte, which is 0 if it's empty, and otherwise one more than it
 
 - **Numbers aren't stored** (hashes.stet). No two have the same hash, and an entry's home gives away the top of it. So a table of 65,536 slots or more keeps just the low 16 bits, and `each` works the number out again.
 - **The bytes, the hashes and the contacts are in separate lists** (slots.stet), so that a search compares 32 slots at once, and a shift moves 16 at once.
-- **`each` strides over the slots** (tours.stet), so that the contacts it gives first come from all over the table. In the slots' own order, removing or copying just those would crowd one end. A visit takes about 0.7 ms for 100,000 slots, and several times as long for each slot once a table is too large for the cache.
+- **`each` takes a shuffled tour of the slots** (tours.stet), which it works out 64 slots at a time from a seed that the table keeps. Slots are in the order of their hashes, so in any fixed order the same place would keep giving much the same hashes. A visit takes about 0.7 ms for 100,000 slots, and several times as long for each slot once a table is too large for the cache.
 - **One more byte counts the closings since a contact was heard** (sweeps.stet), which tells both whether it was heard and its misses. Keeping it makes the benchmark about 6% slower.
-- **A closing makes two passes** (closing.stet). The first only reads, and reports the losses in a scattered order, for the same reason as `each`. The second goes through the slots in order, and moves each entry that stays back over those that are lost, so none moves twice.
+- **A closing makes two passes** (closing.stet). The first only reads, and reports the losses in a shuffled order, for the same reason as `each`. The second goes through the slots in order, and moves each entry that stays back over those that are lost, so none moves twice.
 - **A renumbering is a removal and an insertion** that keep that byte. It first works out whether the new number will fit once the old one has gone, so it never has to be undone.
 - **`insert` and `remove` are inlined,** which costs a few KB of code for each place that calls them.
 
@@ -144,8 +146,8 @@ These hold for every capacity and after any history of calls. The claims are in 
 
 ## What's only tested
 - **The hash spreads numbers well.** Tests show a mean distance near 4.5 at 90% load, for the demo's traffic and for numbers that go up in common steps, such as 1, 10 or 1,024. A few steps do worse. With 65,535 the mean is 21, though nothing is refused.
-- **A visit's order is scattered.** Tests replace the contacts at evenly spaced places in a visit, for ten rounds, and copy them to a smaller table, and nothing is refused. Over hundreds of rounds, though, replacing or renumbering every nth contact can crowd a table that's 90% full until it refuses contacts. That's an open bug, which REVIEWS.md describes. Dropping just the first few again and again can double the mean distance for a while.
-- **A closing's reports are scattered.** A test copies the first thousand of 90,000 to a small table.
+- **Choosing contacts by their places doesn't crowd a table.** choosing.tests draws the places, the capacity and the traffic, and copies what's chosen from hundreds of visits or closings to another table. test/choices.sh does that at full size for up to 9,000 sweeps. It also renumbers or replaces every nth contact for up to 3,000 rounds, at 16 spacings. The mean distance stays near 4.5 at 90% load, and the script fails at 8.
+- **The same calls give the same order.** A test gives them to two tables.
 - **The speed.** test/day.sh runs the built demo, and checks its answers, its distances and its time at full size. test/closings.sh times a closing for five mixes of fates, and only fails at 20 ms, to allow for a busy machine. test/renumberings.sh only fails if a renumbering takes three times as long as a removal and an insertion.
 
 The tests also compare the table with a plain list (model.tests), which is written from the spec and shares none of the claims' terms. They cover small tables, crowded ones, and runs of every length up to the last spare slot, with either size of slot. They close sweeps and renumber contacts on small and crowded tables too. test/callers.sh runs the tracker's loop above as it's shown, and checks that a bad length or allowance, and a `report` that fails or changes the table, are refused. test/sweeps.sh runs the built benchmark on four loads, and compares its checksums with those from before the table was tuned.
