@@ -1,7 +1,7 @@
 # Notes
 
 ## Open questions about the spec
-- Is a third refusal right for renumbering? The ticket names only *unknown* and *taken*, but a new number has another home, and that may be too crowded for a distance byte. Going ahead would break rule 1 or 2. So for now it's refused as `distance_overflow`, after the ticket's three checks, and the contact keeps its old number.
+None.
 
 ## Rules that must always hold
 1. Every lookup agrees with a plain list of the same contacts. No contact is doubled, mixed up with another or brought back, and none leaves unless it's removed or a closing reports it.
@@ -23,10 +23,10 @@
 - A closing is never refused, and its caller can't stop it or change the table meanwhile.
 - Inserting a number that's in use replaces its contact, and is never refused.
 - A renumbering is refused as `unknown` if the old number isn't in the table, even if the new one is the same or in use. Otherwise it's done, with no change, if the two are the same, and refused as `taken` if the new one is in use. The old number is free at once.
-- A renumbering needs no free room, and takes about as long as a removal and an insertion. It only overflows a distance if inserting the new number would once the old one had been removed.
+- A renumbering needs no free room, and takes about as long as a removal and an insertion. After the checks above, it's refused as `distance_overflow` just where inserting the new number would be once the old one had been removed, even in a full table.
 - "No room" means that the size equals the capacity. The spare slots past the last home don't count.
 - If a table is full and a distance would overflow too, the refusal is `full`.
 - Probes may not start the day shorter than they end it. That rules out a hash that spreads consecutive numbers evenly.
-- The radar gives out the numbers, so the hash has no key.
+- The hash has no key. The tracker answers for every number that it passes in, including one from a neighbouring radar or a ship's identity.
 - A few odd steps of numbers, such as 65,535, may spread worse, so long as they fit.
-- A new table needn't claim its memory from the system at once.
+- A new table needn't claim its memory from the system at once, so one that's larger than the free memory may still be made.

@@ -35,7 +35,9 @@ fn main() {
 
 `insert` fails with a `Refusal`, and `renumber` with a `RenumberRefusal`.
 
-Leave about a tenth of the table free. It slows down as it fills, and one of 100,000 slots can refuse with `:distance_overflow` from about 98% over a day's traffic. Larger ones do so a little earlier. The hash has no secret key, so someone who chooses a few hundred contact numbers can cause that refusal at any load, for other contacts too.
+Leave about a tenth of the table free. It slows down as it fills, and one of 100,000 slots can refuse with `:distance_overflow` from about 98% over a day's traffic. Larger ones do so a little earlier. That goes for renumbering too, though it needs no free room: a full table of 100,000 refused 378 of 100,000 ordinary renumberings, and one with 99,000 contacts refused none.
+
+The hash has no secret key, so someone who chooses a few hundred contact numbers can cause that refusal at any load, for other contacts too. Your tracker answers for every number that it passes in. That includes a renumbering's new number, even if it comes from a neighbouring radar or a ship's identity.
 
 If you only have time for some contacts, take the first few of a visit or of a closing's reports, or every nth. They spread as well as contacts that are chosen at random, in this table or in another. The order is shuffled anew whenever a contact is added, removed or renumbered, and by each closing. The same calls give the same order on every run.
 
