@@ -148,7 +148,7 @@ These hold for every capacity and after any history of calls. The claims are in 
 
 ## What's only tested
 - **The hash spreads numbers well.** Tests show a mean distance near 4.5 at 90% load, for the demo's traffic and for numbers that go up in common steps, such as 1, 10 or 1,024. A few steps do worse. With 65,535 the mean is 21, though nothing is refused.
-- **Choosing contacts by their places doesn't crowd a table.** choosing.tests draws the places, the capacity and the traffic, and copies what's chosen from hundreds of visits or closings to another table. test/choices.sh does that at full size for up to 9,000 sweeps. It also renumbers or replaces every nth contact for up to 3,000 rounds, at 16 spacings. The mean distance stays near 4.5 at 90% load, and the script fails at 8.
+- **Choosing contacts by their places doesn't crowd a table.** choosing.tests draws the places, the capacity and the traffic, and copies what's chosen from hundreds of visits or closings to another table. test/choices.sh does that at full size for up to 9,000 sweeps. It also renumbers or replaces every nth contact for up to 3,000 rounds, at 17 spacings. The mean distance stays near 4.5 at 90% load, and the script fails at 8.
 - **The same calls give the same order.** A test gives them to two tables.
 - **The speed.** test/day.sh runs the built demo, and checks its answers, its distances and its time at full size. test/closings.sh times a closing for five mixes of fates, and only fails at 20 ms, to allow for a busy machine. test/renumberings.sh only fails if a renumbering takes three times as long as a removal and an insertion.
 
