@@ -612,7 +612,7 @@ test "numbers that go up in even steps are spread like random ones" {
   expect table.distances().mean < 5.5 and table.distances().greatest < 128
 }
 
-// These are the worst that a search of thousands of steps found. NOTES.md allows for them.
+// These are the worst that a search of thousands of steps found. README.md warns of them.
 test "steps that the hash spreads badly still fit, with room to spare" {
   step = each(ContactNumber(65_535), 131_070, 262_140)
   var table = Table(100_000)
