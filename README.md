@@ -97,14 +97,14 @@ The length is 1 to 60,000 ms and the allowance is 0 to 100 misses, and both may 
     stet build bench/closings.stet -o tmp/closings && tmp/closings
 
 ## The demo
-    stet build demo/main.stet -o tmp/day && tmp/day
+    stet build demo/main.stet -o tmp/demo && tmp/demo
 
 This runs a simulated day on 100,000 slots that are kept 90% full: 6 million arrivals, 6 million departures and 36 million lookups, each checked against a plain list. It takes about 2 seconds on one core of a recent Xeon. Each hour's row shows the mean distance from home, which stays near 4.5 slots.
 
 ## The benchmark
-    stet build bench/main.stet -o tmp/bench && tmp/bench
+    stet build bench/operations.stet -o tmp/operations && tmp/operations
 
-This is a tracking program's day: 1,000 sweeps over 90,000 contacts in 100,000 slots, which is 130 million operations in a random order. The table takes 1.6 MB, and about 3 seconds on the same core when the machine is quiet. Nearly half of that is what the same loop takes on a bare array. `tmp/bench CAPACITY SWEEPS NUMBER_STEP` runs another load, unless its contact numbers would wrap round and repeat.
+This is a tracking program's day: 1,000 sweeps over 90,000 contacts in 100,000 slots, which is 130 million operations in a random order. The table takes 1.6 MB, and about 3 seconds on the same core when the machine is quiet. Nearly half of that is what the same loop takes on a bare array. `tmp/operations CAPACITY SWEEPS NUMBER_STEP` runs another load, unless its contact numbers would wrap round and repeat.
 
 A renumbering takes as long as a removal and an insertion together, which is about 0.2 µs on 100,000 slots at 90% load. To time both:
 
@@ -150,6 +150,6 @@ These hold for every capacity and after any history of calls. The claims are in 
 - **The hash spreads numbers well.** Tests show a mean distance near 4.5 at 90% load, for the demo's traffic and for numbers that go up in common steps, such as 1, 10 or 1,024. A few steps do worse. With 65,535 the mean is 21, though nothing is refused.
 - **Choosing contacts by their places doesn't crowd a table.** choosing.tests draws the places, the capacity and the traffic, and copies what's chosen from hundreds of visits or closings to another table. test/choices.sh does that at full size for up to 9,000 sweeps. It also renumbers or replaces every nth contact for up to 3,000 rounds, at 17 spacings. The mean distance stays near 4.5 at 90% load, and the script fails at 8.
 - **The same calls give the same order.** A test gives them to two tables.
-- **The speed.** test/day.sh runs the built demo, and checks its answers, its distances and its time at full size. test/closings.sh times a closing for five mixes of fates, and only fails at 20 ms, to allow for a busy machine. test/renumberings.sh only fails if a renumbering takes three times as long as a removal and an insertion.
+- **The speed.** test/demo.sh runs the built demo, and checks its answers, its distances and its time at full size. test/closings.sh times a closing for five mixes of fates, and only fails at 20 ms, to allow for a busy machine. test/renumberings.sh only fails if a renumbering takes three times as long as a removal and an insertion.
 
-The tests also compare the table with a plain list (model.tests), which is written from the spec and shares none of the claims' terms. They cover small tables, crowded ones, and runs of every length up to the last spare slot, with either size of slot. They close sweeps and renumber contacts on small and crowded tables too. test/callers.sh runs the tracker's loop above as it's shown, and checks that a bad length or allowance, and a `report` that fails or changes the table, are refused. test/sweeps.sh runs the built benchmark on four loads, and compares its checksums with those from before the table was tuned.
+The tests also compare the table with a plain list (model.tests), which is written from the spec and shares none of the claims' terms. They cover small tables, crowded ones, and runs of every length up to the last spare slot, with either size of slot. They close sweeps and renumber contacts on small and crowded tables too. test/callers.sh runs the tracker's loop above as it's shown, and checks that a bad length or allowance, and a `report` that fails or changes the table, are refused. test/operations.sh runs the built benchmark on four loads, and compares its checksums with those from before the table was tuned.

@@ -5,7 +5,7 @@ set -e
 
 work=$(mktemp -d)
 trap 'rm -rf "$work"' EXIT
-stet build bench/choices.stet -o "$work/choices"
+stet build checks/choices.stet -o "$work/choices"
 
 # It takes about twenty seconds, so this leaves room for a slow or busy machine.
 timeout 240 "$work/choices"

@@ -1,5 +1,6 @@
-// Times a tracking program's day. What it prints doesn't depend on where the table keeps its
-// contacts, so two builds have to print the same. The time goes to the log.
+// Times a day of lookups, insertions, removals and visits. Its sweeps only pace the traffic, and
+// none is closed. What it prints doesn't depend on where the table keeps its contacts, so two
+// builds have to print the same. The time goes to the log.
 import radar { ContactNumber }
 import ./tracker { Tracker }
 import ./waters { Waters, max_sweeps }
@@ -15,7 +16,7 @@ data Outcome { operations: Int, visits: Int, checksum: u64, table_time: Duration
 
 fn main() -> u8 {
   load = parse_load(Env.args().map(argument => argument.to_int())) else {
-    Log.line("usage: bench [CAPACITY SWEEPS NUMBER_STEP]")
+    Log.line("usage: operations [CAPACITY SWEEPS NUMBER_STEP]")
     Log.line("The capacity has to be at least 10, and the step mustn't make a number repeat.")
     return 2
   }

@@ -5,10 +5,10 @@ set -e
 
 work=$(mktemp -d)
 trap 'rm -rf "$work"' EXIT
-stet build demo/main.stet -o "$work/day"
+stet build demo/main.stet -o "$work/demo"
 
 # It takes about two seconds, so this leaves room for a slow or busy machine.
-timeout 30 "$work/day" > "$work/report"
+timeout 30 "$work/demo" > "$work/report"
 cat "$work/report"
 grep -q '^48,000,000 operations' "$work/report"
 
