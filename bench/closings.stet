@@ -1,6 +1,7 @@
 // Times the closing of a sweep on a table that's 90% full, for each mix of fates.
 import radar { Contact, ContactNumber, Table }
 import random
+import ./timing { median, parse_capacity }
 
 // Each contact's fate is drawn by these chances in a hundred, and the rest are lost.
 data Mix { name: Text, heard: Int, coasted: Int }
@@ -29,18 +30,10 @@ fn main() -> u8 {
   for mix in mixes {
     var times = List<Duration>()
     for _ in 0..rounds { times.push(time_closing(edit rng, capacity, mix)) }
-    Console.print("{mix.name}: {times.sorted()[rounds / 2].micros()} us")
+    Console.print("{mix.name}: {median(times).micros()} us")
   }
 
   0
-}
-
-fn parse_capacity(arguments: [Int?]) -> radar.Capacity? {
-  match arguments {
-    [] => 100_000
-    [some(capacity)] => radar.Capacity.of(capacity)
-    else => none
-  }
 }
 
 fn time_closing(edit rng: random.Rng, capacity: radar.Capacity, mix: Mix) -> Duration {
@@ -51,11 +44,11 @@ fn time_closing(edit rng: random.Rng, capacity: radar.Capacity, mix: Mix) -> Dur
   // With an allowance of 1, a contact that was last heard two closings ago is lost in the next.
   var table = Table(capacity)
   for share in [100, mix.heard + mix.coasted] {
-    hear(edit table, edit rng, draws, share)
+    insert_share(edit table, edit rng, draws, share)
     _ = table.close_sweep(length_ms, 1, (_, _, _) => {})
   }
 
-  hear(edit table, edit rng, draws, mix.heard)
+  insert_share(edit table, edit rng, draws, mix.heard)
   var reported: ContactNumber = 0
   start = Clock.monotonic()
   tally = table.close_sweep(length_ms, 1, (number, _, _) => reported = reported +% (number +% 1))
@@ -74,7 +67,7 @@ fn time_closing(edit rng: random.Rng, capacity: radar.Capacity, mix: Mix) -> Dur
 }
 
 // Inserts each number whose draw is below the share.
-fn hear(edit table: Table, edit rng: random.Rng, draws: [u8], share: Int) {
+fn insert_share(edit table: Table, edit rng: random.Rng, draws: [u8], share: Int) {
   for number, draw in draws {
     if draw >= share { continue }
     _ = table.insert(ContactNumber(number), Contact {

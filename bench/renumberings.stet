@@ -1,5 +1,6 @@
 // Times renumbering every contact of a table that's 90% full, beside removing and inserting each.
 import radar { Contact, ContactNumber, Table }
+import ./timing { median }
 
 // Every round gives out new numbers, and they mustn't run out.
 type Capacity = Int where 10 <= it <= 400_000_000
@@ -12,7 +13,7 @@ data Disagreement { number: ContactNumber }
 data Times { renumbering: Duration, reinserting: Duration }
 
 fn main() -> u8 {
-  capacity = parse_capacity(Env.args().map(argument => argument.to_int())) else {
+  capacity = usable_capacity(Env.args().map(argument => argument.to_int())) else {
     Log.line("usage: renumberings [CAPACITY]")
     return 2
   }
@@ -24,12 +25,8 @@ fn main() -> u8 {
   0
 }
 
-fn parse_capacity(arguments: [Int?]) -> Capacity? {
-  match arguments {
-    [] => 100_000
-    [some(capacity)] => Capacity.of(capacity)
-    else => none
-  }
+fn usable_capacity(arguments: [Int?]) -> Capacity? {
+  Capacity.of(try timing.parse_capacity(arguments))
 }
 
 // Two tables take turns to make the same changes. Returns the median round of each.
@@ -57,10 +54,7 @@ fn time_rounds(capacity: Capacity, count: ContactNumber) -> Times {
     if renumbered.get(first + number) != first_seen_as(number) { fail Disagreement { number } }
   }
 
-  Times {
-    renumbering: renumbering.sorted()[rounds / 2],
-    reinserting: reinserting.sorted()[rounds / 2],
-  }
+  Times { renumbering: median(renumbering), reinserting: median(reinserting) }
 }
 
 fn first_seen_as(number: ContactNumber) -> Contact {
