@@ -1,7 +1,7 @@
 // Trackers that only have time for some contacts, and choose them by their places in a visit or
 // among a closing's reports. These only use the table's public calls.
 import random
-import ./cases { at, hear }
+import ./checks/helpers { Closing, close, hear, numbers_from, still, visit }
 import ./radar { Capacity, ContactNumber, Table }
 
 // A table whose contacts are numbered as they appear.
@@ -28,18 +28,6 @@ fn Tracker.renumber(edit self, numbers: [ContactNumber]) {
 
 fn Tracker.remove(edit self, numbers: [ContactNumber]) {
   for number in numbers { expect @table.remove(number) is not none }
-}
-
-fn visit(table: Table) -> List<ContactNumber> {
-  var visited = List<ContactNumber>()
-  table.each((number, _) => visited.push(number))
-  visited
-}
-
-fn close(edit table: Table) -> List<ContactNumber> {
-  var reported = List<ContactNumber>()
-  _ = table.close_sweep(2_500, 0, (number, _, _) => reported.push(number))
-  reported
 }
 
 // Some of this many places: the first few, the last few, every nth, or any at all.
@@ -99,10 +87,10 @@ test "contacts that are kept from the same places of many closings spread like a
   lost = rng.between(2, capacity / 2)
   places = draw_places(edit rng, lost, rng.between(1, min(lost - 1, 10)))
   var tracker = Tracker(capacity, lost, seed), kept = List<ContactNumber>()
-  _ = close(edit tracker.table)
+  _ = close(edit tracker.table, allowance: 0)
   while kept.size < 1_000 {
     tracker.admit(lost)
-    reported = close(edit tracker.table)
+    reported = close(edit tracker.table, allowance: 0).lost_numbers()
     kept.extend(places.map(place => reported[place]))
   }
 
@@ -133,7 +121,7 @@ type Call = insert | remove | renumber | close_sweep
 // Otherwise a tracker that only ever made that one call would keep choosing the same slots.
 test "each call that moves entries shuffles the contacts that it leaves alone" {
   var tracker = Tracker(100_000, 20, 0)
-  _ = close(edit tracker.table)
+  _ = close(edit tracker.table, allowance: 0)
   others = visit(tracker.table).filter(number => number != 1)
   match each(Call.all) {
     :insert => tracker.admit(1)
@@ -141,30 +129,28 @@ test "each call that moves entries shuffles the contacts that it leaves alone" {
     :renumber => tracker.renumber([1])
     :close_sweep => {
       hear(edit tracker.table, others)
-      expect close(edit tracker.table) == [1]
+      expect close(edit tracker.table, allowance: 0).lost_numbers() == [1]
     }
   }
 
   expect visit(tracker.table).filter(number => others.has(number)) != others
 }
 
-// Returns a visit, and the reports of the closing after it.
-fn orders_after_some_calls() -> (List<ContactNumber>, List<ContactNumber>) {
-  still = at(0, 0, 0, 0)
-  var table = Table(1_000), reported = List<ContactNumber>()
-  for number in 1..=900 { _ = table.insert(ContactNumber(number), still) }
-  _ = close(edit table)
-  for number in 2..=900 by 2 { _ = table.insert(ContactNumber(number), still) }
+// Returns a visit, and the closing after it.
+fn orders_after_some_calls() -> (List<ContactNumber>, Closing) {
+  var table = Table(1_000)
+  hear(edit table, numbers_from(1, 900), still)
+  _ = close(edit table, allowance: 0)
+  hear(edit table, numbers_from(2, 450, step: 2), still)
   table.renumber(2, 5_000)
   visited = visit(table)
-  tally = table.close_sweep(2_500, 0, (number, _, _) => reported.push(number))
-  expect (tally.heard, tally.coasted, tally.lost) == (450, 0, 450)
-  (visited, reported)
+  (visited, close(edit table, allowance: 0))
 }
 
 test "the same calls give the same visit and the same reports" {
-  (visited, reported) = orders_after_some_calls()
-  expect orders_after_some_calls() == (visited, reported)
-  expect visited.sorted() == [1] + List.filled_by(898, i => ContactNumber(i + 3)) + [5_000]
-  expect reported.sorted() == List.filled_by(450, i => ContactNumber(2 * i + 1))
+  (visited, closed) = orders_after_some_calls()
+  expect orders_after_some_calls() == (visited, closed)
+  expect visited.sorted() == [1] + numbers_from(3, 898) + [5_000]
+  expect closed.counts() == (450, 0, 450)
+  expect closed.lost_numbers().sorted() == numbers_from(1, 450, step: 2)
 }

@@ -1,31 +1,31 @@
 // Worked cases, which only use the table's public calls.
-import ./cases { Report, at, close, hear, silent }
+import ./checks/helpers { Report, at, close, eastbound, hear, numbers_from, silent, visit }
 import ./radar { Table }
 
 test "a contact that isn't heard again coasts for its allowance, and is then lost" {
   var table = Table(10)
-  expect close(edit table) == ((0, 0, 0), [])
+  expect close(edit table).outcome() == ((0, 0, 0), [])
   _ = table.insert(7, at(1000, -500, 600, -3))
-  expect close(edit table) == ((1, 0, 0), [])
+  expect close(edit table).outcome() == ((1, 0, 0), [])
   expect table.get(7) == at(1000, -500, 600, -3) and table.misses(7) == 0
-  expect close(edit table) == ((0, 1, 0), [])
+  expect close(edit table).outcome() == ((0, 1, 0), [])
   expect table.get(7) == at(2500, -508, 600, -3) and table.misses(7) == 1
-  expect close(edit table) == ((0, 1, 0), [])
+  expect close(edit table).outcome() == ((0, 1, 0), [])
   expect table.get(7) == at(4000, -516, 600, -3) and table.misses(7) == 2
-  expect close(edit table) == ((0, 0, 1), [silent(7, at(4000, -516, 600, -3))])
+  expect close(edit table).outcome() == ((0, 0, 1), [silent(7, at(4000, -516, 600, -3))])
   expect table.size == 0 and table.get(7) is none and table.misses(7) is none
 }
 
 test "a replacement hears a contact, but a lookup, a visit and a change in place don't" {
-  var table = Table(10), visits = 0
-  for number in [ContactNumber(1), 2] { _ = table.insert(number, at(0, 0, 100, 0)) }
+  var table = Table(10)
+  hear(edit table, [1, 2])
   for _ in 0..3 { _ = close(edit table) }
   expect table.insert(1, at(480, 0, 90, 0)) == at(500, 0, 100, 0)
   expect table.get(2) == at(500, 0, 100, 0)
-  table.each((_, _) => visits += 1)
+  expect visit(table).size == 2
   if edit table.get(2) is some(contact) { contact.east_cm = 9 }
-  expect visits == 2 and table.misses(1) == 0 and table.misses(2) == 2
-  expect close(edit table) == ((1, 0, 1), [silent(2, at(9, 0, 100, 0))])
+  expect table.misses(1) == 0 and table.misses(2) == 2
+  expect close(edit table).outcome() == ((1, 0, 1), [silent(2, at(9, 0, 100, 0))])
   expect table.get(1) == at(480, 0, 90, 0)
 }
 
@@ -48,7 +48,7 @@ test "a contact that would coast out of range is reported unmoved" {
   _ = close(edit table)
 
   var strict = copy table
-  expect close(edit strict, allowance: 0)
+  expect close(edit strict, allowance: 0).outcome()
     == ((0, 0, 3), [silent(1, first), silent(2, second), silent(3, third)])
 
   reports = [
@@ -56,20 +56,19 @@ test "a contact that would coast out of range is reported unmoved" {
     Report { number: 3, loss: :out_of_range, contact: third },
   ]
 
-  expect close(edit table) == ((0, 1, 2), copy reports[..])
+  expect close(edit table).outcome() == ((0, 1, 2), copy reports[..])
   expect table.get(1) == at(2_147_483_647, 0, 400, 0)
 }
 
 test "a refused insertion hears nothing, and a lost contact's room is free at once" {
-  contact = at(0, 0, 100, 0)
   var table = Table(2)
-  for number in [ContactNumber(1), 2] { _ = table.insert(number, contact) }
+  hear(edit table, [1, 2])
   _ = close(edit table)
-  _ = table.insert(1, contact)
-  expect table.insert(3, contact) fails :full
+  hear(edit table, [1])
+  expect table.insert(3, eastbound) fails :full
   expect table.misses(3) is none
-  expect close(edit table, allowance: 0) == ((1, 0, 1), [silent(2, contact)])
-  expect table.insert(3, contact) is none
+  expect close(edit table, allowance: 0).outcome() == ((1, 0, 1), [silent(2, eastbound)])
+  expect table.insert(3, eastbound) is none
 }
 
 test "the fastest contact coasts through a hundred of the longest sweeps" {
@@ -80,24 +79,24 @@ test "the fastest contact coasts through a hundred of the longest sweeps" {
 
   // An allowance may drop below the misses that a contact already has.
   var strict = copy table
-  expect close(edit strict, 60_000, 3)
+  expect close(edit strict, 60_000, 3).outcome()
     == ((0, 0, 1), [silent(1, at(9_830_100, -9_830_400, 32_767, -32_768))])
 
   for _ in 5..100 { _ = close(edit table, 60_000, 100) }
   last = at(196_602_000, -196_608_000, 32_767, -32_768)
   expect table.get(1) == last and table.misses(1) == 100
-  expect close(edit table, 60_000, 100) == ((0, 0, 1), [silent(1, last)])
+  expect close(edit table, 60_000, 100).outcome() == ((0, 0, 1), [silent(1, last)])
 }
 
 test "a table that's 90% full loses half of its contacts, and then the rest" {
-  odds = List.filled_by(45_000, i => ContactNumber(2 * i + 1))
+  odds = numbers_from(1, 45_000, step: 2)
   evens = odds.map(number => number + 1)
-  passing = List.filled_by(5_000, i => ContactNumber(90_001 + i))
+  passing = numbers_from(90_001, 5_000)
   var table = Table(100_000)
-  hear(edit table, List.filled_by(90_000, i => ContactNumber(i + 1)))
+  hear(edit table, numbers_from(1, 90_000))
   _ = close(edit table)
   hear(edit table, evens)
-  expect close(edit table) == ((45_000, 45_000, 0), [])
+  expect close(edit table).outcome() == ((45_000, 45_000, 0), [])
 
   hear(edit table, passing)
   for number in passing { expect table.remove(number) is not none }
@@ -106,13 +105,13 @@ test "a table that's 90% full loses half of its contacts, and then the rest" {
 
   hear(edit table, evens)
   reports = odds.map(number => silent(number, at(250, 0, 100, 0)))
-  expect close(edit table, allowance: 1) == ((45_000, 0, 45_000), reports)
+  expect close(edit table, allowance: 1).outcome() == ((45_000, 0, 45_000), reports)
 
   var fresh = Table(100_000)
   hear(edit fresh, evens)
   expect table.distances() == fresh.distances()
 
-  expect close(edit table, allowance: 0).0 == (0, 0, 45_000)
+  expect close(edit table, allowance: 0).counts() == (0, 0, 45_000)
   expect table.size == 0 and evens.all(number => table.get(number) is none)
   expect table.distances() == Table(100_000).distances()
 }

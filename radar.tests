@@ -1,4 +1,5 @@
 import random
+import ./checks/helpers { Closing, Report, close, contents, visit }
 import ./hashes { Hash }
 import ./marks
 import ./model { Entry, Model, Placement }
@@ -101,19 +102,12 @@ fn Pair.change(edit self, number: ContactNumber, east_cm: i32) {
 }
 
 fn Pair.close_sweep(edit self, length_ms: SweepMs, allowance: Allowance) {
-  var reported = List<(ContactNumber, Loss, Contact)>(), listed = copy reported
-  tally = @table.close_sweep(
-    length_ms,
-    allowance,
-    (number, loss, contact) => reported.push((number, loss, contact)),
-  )
-  expected = @model.close_sweep(
-    length_ms,
-    allowance,
-    (number, loss, contact) => listed.push((number, loss, contact)),
-  )
-  expect tally == expected
-  expect reported.sorted_by(report => report.0) == listed.sorted_by(report => report.0)
+  var reports = List<Report>()
+  tally = @model.close_sweep(length_ms, allowance, (number, loss, contact) => {
+    reports.push(Report { number, loss, contact })
+  })
+
+  expect close(edit @table, length_ms, allowance).outcome() == Closing { tally, reports }.outcome()
 }
 
 // This goes by the slot's contact. A number that was worked out from its mark would always agree
@@ -130,10 +124,8 @@ fn Pair.compare(self) {
     expect @table.get(entry.number) == entry.contact and @table.misses(entry.number) == entry.misses
   }
 
-  var visited = List<(ContactNumber, Contact)>()
-  @table.each((number, contact) => visited.push((number, contact)))
   listed = @model.entries.map(entry => (entry.number, entry.contact))
-  expect visited.sorted_by(pair => pair.0) == listed.sorted_by(pair => pair.0)
+  expect contents(@table) == listed.sorted_by(((number, _)) => number)
 
   // The model lays its contacts out from nothing, so this also shows that history leaves no trace.
   var expected_marks = List.filled(@table.slots.marks.size, u8(0))
@@ -333,12 +325,11 @@ test "hashes that share a half aren't mixed up" {
 
 test "a large table visits the contacts in its last spare slots" {
   capacity = each(65_536, 65_539)
-  var table = Table(capacity), visited = List<(ContactNumber, Contact)>()
+  var table = Table(capacity)
   listed =
     numbers_at(capacity - 1, capacity, 255).map(number => (number, contact_at(i32.wrap(number))))
   for (number, contact) in listed { expect table.insert(number, contact) is none }
-  table.each((number, contact) => visited.push((number, contact)))
-  expect visited.sorted_by(pair => pair.0) == listed.sorted_by(pair => pair.0)
+  expect contents(table) == listed.sorted_by(((number, _)) => number)
 }
 
 test "a small table tells apart hashes that share a home and a low half" {
@@ -396,9 +387,9 @@ test "a tracker that drops the first thousand stale contacts of each visit is ne
   var harbour = Harbour(100_000, 0), rng = random.new(1)
   for _ in 0..20 {
     var stale = List<ContactNumber>()
-    harbour.table.each((number, _) => if stale.size < 1_000 and rng.below(50) == 0 {
-      stale.push(number)
-    })
+    for number in visit(harbour.table) {
+      if stale.size < 1_000 and rng.below(50) == 0 { stale.push(number) }
+    }
 
     harbour.turn_over(stale)
   }
@@ -417,8 +408,7 @@ test "choosing contacts by their places in a visit doesn't crowd a table" (seed:
   first = rng.choice([0, rng.between(0, to_spare), to_spare]) else panic("the list isn't empty")
 
   for _ in 0..10 {
-    var visited = List<ContactNumber>()
-    harbour.table.each((number, _) => visited.push(number))
+    visited = visit(harbour.table)
     chosen = List.filled_by(count, i => visited[first + i * every_nth])
 
     // They're spread out enough for a table of their own, and so are those that they leave behind.
@@ -432,11 +422,9 @@ test "choosing contacts by their places in a visit doesn't crowd a table" (seed:
 
 // A program with fixed memory may only have room to deal with some of the reports.
 test "the first thousand contacts that a closing reports don't crowd a table" {
-  var harbour = Harbour(100_000, 0), remembered = Table(2_000), reported = List<ContactNumber>()
-  for _ in 0..2 {
-    _ = harbour.table.close_sweep(2_500, 0, (number, _, _) => reported.push(number))
-  }
-
+  var harbour = Harbour(100_000, 0), remembered = Table(2_000)
+  expect close(edit harbour.table, allowance: 0).reports.is_empty()
+  reported = close(edit harbour.table, allowance: 0).lost_numbers()
   expect reported.size == 90_000
   for number in reported[..1_000] { expect remembered.insert(number, contact_at(0)) is none }
   expect remembered.distances().mean < 1.0

@@ -1,16 +1,15 @@
 // Worked cases, which only use the table's public calls.
-import ./cases { at, close, hear, silent }
-import ./radar { Contact, ContactNumber, Table }
+import ./checks/helpers { at, close, contents, hear, numbers_from, silent }
+import ./radar { ContactNumber, Table }
 
 test "a renumbered contact is only known by its new number, and still counts as heard" {
   ferry = at(1000, -500, 600, -3)
-  var table = Table(10), visited = List<(ContactNumber, Contact)>()
+  var table = Table(10)
   _ = table.insert(7, ferry)
   expect table.renumber(7, 235_012_345) succeeds
   expect table.get(7) is none and table.misses(7) is none and table.size == 1
-  table.each((number, contact) => visited.push((number, contact)))
-  expect visited == [(235_012_345, ferry)]
-  expect close(edit table) == ((1, 0, 0), [])
+  expect contents(table) == [(235_012_345, ferry)]
+  expect close(edit table).outcome() == ((1, 0, 0), [])
   expect table.get(235_012_345) == ferry and table.misses(235_012_345) == 0
 }
 
@@ -26,16 +25,17 @@ fn renumbered_after_a_miss() -> Table {
 test "a renumbered contact keeps its misses, and is lost no later" {
   var table = renumbered_after_a_miss()
   expect table.get(8) == at(2500, -508, 600, -3) and table.misses(8) == 1
-  expect close(edit table) == ((0, 1, 0), [])
+  expect close(edit table).outcome() == ((0, 1, 0), [])
   expect table.get(8) == at(4000, -516, 600, -3) and table.misses(8) == 2
-  expect close(edit table) == ((0, 0, 1), [silent(8, at(4000, -516, 600, -3))])
+  expect close(edit table).outcome() == ((0, 0, 1), [silent(8, at(4000, -516, 600, -3))])
 }
 
 test "the old number is free at once for another contact" {
   var table = renumbered_after_a_miss()
   expect table.insert(7, at(0, 900, 0, 0)) is none
   expect table.size == 2 and table.misses(7) == 0 and table.misses(8) == 1
-  expect close(edit table, allowance: 1) == ((1, 0, 1), [silent(8, at(2500, -508, 600, -3))])
+  expect close(edit table, allowance: 1).outcome()
+    == ((1, 0, 1), [silent(8, at(2500, -508, 600, -3))])
   expect table.get(7) == at(0, 900, 0, 0)
 }
 
@@ -47,7 +47,7 @@ test "a refusal, or the same number, changes nothing and hears nothing" {
   expect table.renumber(1, 2) fails :taken
   for new_number in [ContactNumber(4), 2, 3] { expect table.renumber(3, new_number) fails :unknown }
   expect table.renumber(1, 1) succeeds
-  expect close(edit table) == ((0, 2, 0), [])
+  expect close(edit table).outcome() == ((0, 2, 0), [])
   expect table.get(1) == at(1, 0, 0, 0) and table.misses(1) == 1
   expect table.get(2) == at(2, 0, 0, 0) and table.misses(2) == 1
 }
@@ -65,7 +65,7 @@ test "a table that holds its capacity can still renumber" {
 }
 
 test "every contact of a table that's 90% full is renumbered, and leaves no trace" {
-  numbers = List.filled_by(90_000, i => ContactNumber(i + 1))
+  numbers = numbers_from(1, 90_000)
   var table = Table(100_000)
   hear(edit table, numbers)
   _ = close(edit table)
@@ -86,5 +86,5 @@ test "every contact of a table that's 90% full is renumbered, and leaves no trac
   expect table.distances() == fresh.distances()
 
   reports = odds.map(number => silent(number, at(250, 0, 100, 0)))
-  expect close(edit table, allowance: 1) == ((0, 45_000, 45_000), reports)
+  expect close(edit table, allowance: 1).outcome() == ((0, 45_000, 45_000), reports)
 }

@@ -1,12 +1,11 @@
 // Runs trackers that choose contacts by their places in a visit or among a closing's reports, at
 // full size and for thousands of sweeps. No call may be refused, and no table may end up crowded.
-import radar { Contact, ContactNumber, Table }
+import radar { ContactNumber, Table }
 import random
+import ./helpers { close, hear, numbers_from, visit }
 
 type End = first | last
 type Change = renumber | reinsert
-
-const still = Contact { east_cm: 0, north_cm: 0, east_cm_per_s: 0, north_cm_per_s: 0 }
 
 fn main() -> u8 {
   var verdicts: List<Bool> = [
@@ -50,9 +49,9 @@ fn check<E: Shown>(name: Str, limit: F64, track: fn() -> F64 fails E) -> Bool {
 fn keep_from_visits() -> F64 {
   var table = Table(100_000), kept = Table(100_000)
   for sweep in 0..1_000 {
-    hear(edit table, 8_000 * sweep, 80_000)
-    _ = close(edit table)
-    keep(edit kept, visit(table)[..10])
+    hear(edit table, numbers_from(8_000 * sweep, 80_000))
+    _ = close(edit table, allowance: 0)
+    hear(edit kept, visit(table)[..10])
   }
 
   kept.distances().mean
@@ -61,10 +60,10 @@ fn keep_from_visits() -> F64 {
 fn keep_from_reports(end: End, count: Size) -> F64 {
   var table = Table(1_000), kept = Table(100_000)
   for sweep in 0..9_000 {
-    hear(edit table, 80 * sweep, 800)
-    reported = close(edit table)
+    hear(edit table, numbers_from(80 * sweep, 800))
+    reported = close(edit table, allowance: 0).lost_numbers()
     if reported.size != if sweep == 0 { 0 } else { 80 } { panic("sweep {sweep} lost {reported}") }
-    keep(edit kept, match end {
+    hear(edit kept, match end {
       :first => reported.first_items(count)
       :last => reported.last_items(count)
     })
@@ -78,8 +77,8 @@ fn keep_from_new_tables() -> F64 {
   var kept = Table(100_000)
   for batch in 0..9_000 {
     var table = Table(1_000)
-    hear(edit table, 900 * batch, 900)
-    keep(edit kept, visit(table)[..1])
+    hear(edit table, numbers_from(900 * batch, 900))
+    hear(edit kept, visit(table)[..1])
   }
 
   if kept.size != 9_000 { panic("{kept.size} were kept") }
@@ -90,7 +89,7 @@ fn keep_from_new_tables() -> F64 {
 fn change_every_nth(change: Change, capacity: radar.Capacity, spacing: Int, rounds: Int) -> F64 {
   size = capacity * 9 / 10
   var table = Table(capacity), newest = ContactNumber(size), worst = 0.0
-  hear(edit table, 1, size)
+  hear(edit table, numbers_from(1, size))
   for _ in 0..rounds {
     visited = visit(table)
     for place in spacing - 1..visited.size by spacing {
@@ -110,24 +109,4 @@ fn change_every_nth(change: Change, capacity: radar.Capacity, spacing: Int, roun
 
   if newest != size + rounds * (size / spacing) { panic("the last number was {newest}") }
   worst
-}
-
-fn hear(edit table: Table, first: Int, count: Int) {
-  for number in first..first + count { _ = table.insert(ContactNumber(number), still) }
-}
-
-fn keep(edit table: Table, numbers: [ContactNumber]) {
-  for number in numbers { _ = table.insert(number, still) }
-}
-
-fn visit(table: Table) -> List<ContactNumber> {
-  var visited = List<ContactNumber>()
-  table.each((number, _) => visited.push(number))
-  visited
-}
-
-fn close(edit table: Table) -> List<ContactNumber> {
-  var reported = List<ContactNumber>()
-  _ = table.close_sweep(2_500, 0, (number, _, _) => reported.push(number))
-  reported
 }
