@@ -1,44 +1,28 @@
 // Trackers that only have time for some contacts, and choose them by their places in a visit or
-// among a closing's reports. These only use the table's public calls.
+// among a closing's reports. checks/choices.stet runs more of them, at full size.
 import random
-import ./checks/helpers { Closing, close, hear, numbers_from, still, visit }
-import ./radar { Capacity, ContactNumber, Table }
+import ./checks/harbour { Harbour }
+import ./checks/helpers { Closing, close, draw_one, hear, numbers_from, still, visit }
+import ./radar { ContactNumber, Table }
 
-// A table whose contacts are numbered as they appear.
-type Tracker { table: Table, next: ContactNumber }
-
-fn Tracker.new(capacity: Capacity, size: Int, first: ContactNumber) -> Tracker {
-  var tracker = Tracker { table: Table(capacity), next: first }
-  tracker.admit(size)
-  tracker
-}
-
-fn Tracker.new_number(edit self) -> ContactNumber {
-  @next = @next +% 1
-  @next
-}
-
-fn Tracker.admit(edit self, count: Int) {
-  for _ in 0..count { hear(edit @table, [@new_number()]) }
-}
-
-fn Tracker.renumber(edit self, numbers: [ContactNumber]) {
-  for number in numbers { expect @table.renumber(number, @new_number()) succeeds }
-}
-
-fn Tracker.remove(edit self, numbers: [ContactNumber]) {
-  for number in numbers { expect @table.remove(number) is not none }
-}
-
-// Some of this many places: the first few, the last few, every nth, or any at all.
+// Draws `count` of `size` places: the first few, the last few, any at all, or every nth.
 fn draw_places(edit rng: random.Rng, size: Int, count: Int) -> List<Int> {
-  spacing = rng.between(1, size / count)
-  match rng.below(4) {
+  match rng.below(5) {
     0 => List.filled_by(count, i => i)
     1 => List.filled_by(count, i => size - count + i)
-    2 => List.filled_by(count, i => (i + 1) * spacing - 1)
-    else => rng.sample(List.filled_by(size, i => i), count)
+    2 => rng.sample(List.filled_by(size, i => i), count)
+    else => {
+      spacing = rng.between(1, size / count)
+      latest = size - 1 - (count - 1) * spacing
+      anywhere = rng.between(0, latest)
+      first = draw_one(edit rng, [0, spacing - 1, anywhere, latest])
+      List.filled_by(count, i => first + i * spacing)
+    }
   }
+}
+
+fn at_places(numbers: [ContactNumber], places: [Int]) -> List<ContactNumber> {
+  places.map(place => numbers[place])
 }
 
 // Random numbers have a mean distance of about 1.5 in a table that they fill to three quarters.
@@ -46,6 +30,50 @@ fn expect_spread(numbers: [ContactNumber]) {
   var table = Table(numbers.size * 4 / 3)
   expect hear(edit table, numbers) succeeds
   expect table.distances().mean < 5.0
+}
+
+// `each` can't remove, so a program with fixed memory collects the stale contacts in a buffer.
+test "a tracker that drops the first thousand stale contacts of each visit is never refused" {
+  var harbour = Harbour(100_000, 90_000), rng = random.new(1)
+  for _ in 0..20 {
+    var stale = List<ContactNumber>()
+    for number in visit(harbour.table) {
+      if stale.size < 1_000 and rng.below(50) == 0 { stale.push(number) }
+    }
+
+    harbour.turn_over(stale)
+  }
+
+  expect harbour.table.distances().mean < 5.5
+}
+
+// Random homes give a mean distance of 4.5, and seldom over 9 in a table as small as these.
+test "choosing contacts by their places in a visit doesn't crowd a table" (seed: u32) {
+  set_time_limit(120s)
+  var rng = random.new(seed)
+  capacity = rng.between(3_000, 6_000)
+  var harbour = Harbour(capacity, capacity * 9 / 10, seed)
+  places = draw_places(edit rng, harbour.table.size, rng.between(100, 1_000))
+  for _ in 0..10 {
+    chosen = at_places(visit(harbour.table), places)
+
+    // They're spread out enough for a table of their own, and so are those that they leave behind.
+    var smaller = Table(2 * chosen.size)
+    for number in chosen { expect smaller.insert(number, still) is none }
+    expect smaller.distances().mean < 4.5
+    harbour.turn_over(chosen)
+    expect harbour.table.distances().mean < 20.0
+  }
+}
+
+// A program with fixed memory may only have room to deal with some of the reports.
+test "the first thousand contacts that a closing reports don't crowd a table" {
+  var harbour = Harbour(100_000, 90_000), remembered = Table(2_000)
+  expect close(edit harbour.table, allowance: 0).reports.is_empty()
+  reported = close(edit harbour.table, allowance: 0).lost_numbers()
+  expect reported.size == 90_000
+  for number in reported[..1_000] { expect remembered.insert(number, still) is none }
+  expect remembered.distances().mean < 1.0
 }
 
 // What brings other contacts to the same places, from one round to the next.
@@ -57,21 +85,17 @@ test "contacts that are kept from the same places of many visits spread like any
 ) {
   set_time_limit(120s)
   var rng = random.new(seed)
-  capacity = rng.between(2, [10, 300][rng.below(2)])
+  capacity = rng.between(2, draw_one(edit rng, [10, 300]))
   size = rng.between(2, capacity)
   places = draw_places(edit rng, size, rng.between(1, min(size - 1, 10)))
-  var tracker = Tracker(capacity, size, seed), kept = List<ContactNumber>()
+  var harbour = Harbour(capacity, size, seed), kept = List<ContactNumber>()
   while kept.size < 1_000 {
-    visited = visit(tracker.table)
-    chosen = places.map(place => visited[place])
+    chosen = at_places(visit(harbour.table), places)
     kept.extend(chosen)
     match turnover {
-      :new_table => tracker = Tracker(capacity, size, tracker.next)
-      :renumbering => tracker.renumber(chosen)
-      :reinsertion => {
-        tracker.remove(chosen)
-        tracker.admit(chosen.size)
-      }
+      :new_table => harbour = Harbour(capacity, size, harbour.last_number)
+      :renumbering => harbour.renumber(chosen)
+      :reinsertion => harbour.turn_over(chosen)
     }
   }
 
@@ -83,15 +107,15 @@ test "contacts that are kept from the same places of many closings spread like a
 ) {
   set_time_limit(120s)
   var rng = random.new(seed)
-  capacity = rng.between(4, [10, 300][rng.below(2)])
+  capacity = rng.between(4, draw_one(edit rng, [10, 300]))
   lost = rng.between(2, capacity / 2)
   places = draw_places(edit rng, lost, rng.between(1, min(lost - 1, 10)))
-  var tracker = Tracker(capacity, lost, seed), kept = List<ContactNumber>()
-  _ = close(edit tracker.table, allowance: 0)
+  var harbour = Harbour(capacity, lost, seed), kept = List<ContactNumber>()
+  _ = close(edit harbour.table, allowance: 0)
   while kept.size < 1_000 {
-    tracker.admit(lost)
-    reported = close(edit tracker.table, allowance: 0).lost_numbers()
-    kept.extend(places.map(place => reported[place]))
+    harbour.admit(lost)
+    reported = close(edit harbour.table, allowance: 0).lost_numbers()
+    kept.extend(at_places(reported, places))
   }
 
   expect_spread(kept)
@@ -105,12 +129,11 @@ test "contacts that are taken from the same places of an emptying table spread l
   var rng = random.new(seed)
   capacity = rng.between(3_000, 4_000)
   places = draw_places(edit rng, capacity / 2, rng.between(2, 4))
-  var tracker = Tracker(capacity, capacity * 9 / 10, seed), taken = List<ContactNumber>()
+  var harbour = Harbour(capacity, capacity * 9 / 10, seed), taken = List<ContactNumber>()
   while taken.size < 400 {
-    visited = visit(tracker.table)
-    chosen = places.map(place => visited[place])
+    chosen = at_places(visit(harbour.table), places)
     taken.extend(chosen)
-    tracker.remove(chosen)
+    harbour.remove(chosen)
   }
 
   expect_spread(taken)
@@ -120,20 +143,20 @@ type Call = insert | remove | renumber | close_sweep
 
 // Otherwise a tracker that only ever made that one call would keep choosing the same slots.
 test "each call that moves entries shuffles the contacts that it leaves alone" {
-  var tracker = Tracker(100_000, 20, 0)
-  _ = close(edit tracker.table, allowance: 0)
-  others = visit(tracker.table).filter(number => number != 1)
+  var harbour = Harbour(100_000, 20)
+  _ = close(edit harbour.table, allowance: 0)
+  others = visit(harbour.table).filter(number => number != 1)
   match each(Call.all) {
-    :insert => tracker.admit(1)
-    :remove => tracker.remove([1])
-    :renumber => tracker.renumber([1])
+    :insert => harbour.admit(1)
+    :remove => harbour.remove([1])
+    :renumber => harbour.renumber([1])
     :close_sweep => {
-      hear(edit tracker.table, others)
-      expect close(edit tracker.table, allowance: 0).lost_numbers() == [1]
+      hear(edit harbour.table, others)
+      expect close(edit harbour.table, allowance: 0).lost_numbers() == [1]
     }
   }
 
-  expect visit(tracker.table).filter(number => others.has(number)) != others
+  expect visit(harbour.table).filter(number => others.has(number)) != others
 }
 
 // Returns a visit, and the closing after it.

@@ -1,5 +1,5 @@
 import random
-import ./checks/helpers { Closing, Report, close, contents, visit }
+import ./checks/helpers { Closing, Report, close, contents }
 import ./hashes { Hash }
 import ./marks
 import ./model { Entry, Model, Placement }
@@ -359,75 +359,6 @@ test "each stops at its closure's first failure" {
   }) fails Stopped {}
 
   expect calls == 1
-}
-
-// A table that's 90% full of contacts, which are numbered as they appear.
-type Harbour { table: Table, last_number: ContactNumber }
-
-fn Harbour.new(capacity: Capacity, last_number: ContactNumber) -> Harbour {
-  var harbour = Harbour { table: Table(capacity), last_number }
-  harbour.admit(capacity * 9 / 10)
-  harbour
-}
-
-fn Harbour.admit(edit self, count: Int) {
-  for _ in 0..count {
-    @last_number = @last_number +% 1
-    expect @table.insert(@last_number, contact_at(0)) is none
-  }
-}
-
-fn Harbour.turn_over(edit self, leaving: [ContactNumber]) {
-  for number in leaving { expect @table.remove(number) is not none }
-  @admit(leaving.size)
-}
-
-// `each` can't remove, so a program with fixed memory collects the stale contacts in a buffer.
-test "a tracker that drops the first thousand stale contacts of each visit is never refused" {
-  var harbour = Harbour(100_000, 0), rng = random.new(1)
-  for _ in 0..20 {
-    var stale = List<ContactNumber>()
-    for number in visit(harbour.table) {
-      if stale.size < 1_000 and rng.below(50) == 0 { stale.push(number) }
-    }
-
-    harbour.turn_over(stale)
-  }
-
-  expect harbour.table.distances().mean < 5.5
-}
-
-// Random homes give a mean distance of 4.5, and seldom over 9 in a table as small as these.
-test "choosing contacts by their places in a visit doesn't crowd a table" (seed: u32) {
-  set_time_limit(120s)
-  var rng = random.new(seed)
-  var harbour = Harbour(rng.between(3_000, 6_000), seed)
-  count = rng.between(100, 1_000)
-  every_nth = rng.between(1, harbour.table.size / count)
-  to_spare = harbour.table.size - count * every_nth
-  first = rng.choice([0, rng.between(0, to_spare), to_spare]) else panic("the list isn't empty")
-
-  for _ in 0..10 {
-    visited = visit(harbour.table)
-    chosen = List.filled_by(count, i => visited[first + i * every_nth])
-
-    // They're spread out enough for a table of their own, and so are those that they leave behind.
-    var smaller = Table(2 * count)
-    for number in chosen { expect smaller.insert(number, contact_at(0)) is none }
-    expect smaller.distances().mean < 4.5
-    harbour.turn_over(chosen)
-    expect harbour.table.distances().mean < 20.0
-  }
-}
-
-// A program with fixed memory may only have room to deal with some of the reports.
-test "the first thousand contacts that a closing reports don't crowd a table" {
-  var harbour = Harbour(100_000, 0), remembered = Table(2_000)
-  expect close(edit harbour.table, allowance: 0).reports.is_empty()
-  reported = close(edit harbour.table, allowance: 0).lost_numbers()
-  expect reported.size == 90_000
-  for number in reported[..1_000] { expect remembered.insert(number, contact_at(0)) is none }
-  expect remembered.distances().mean < 1.0
 }
 
 type SmallCapacity = Int where 1 <= it <= 12

@@ -1,7 +1,8 @@
 // Runs trackers that choose contacts by their places in a visit or among a closing's reports, at
 // full size and for thousands of sweeps. No call may be refused, and no table may end up crowded.
-import radar { ContactNumber, Table }
+import radar { Table }
 import random
+import ./harbour { Harbour }
 import ./helpers { close, hear, numbers_from, visit }
 
 type End = first | last
@@ -88,25 +89,23 @@ fn keep_from_new_tables() -> F64 {
 // Returns the worst mean distance that any round leaves.
 fn change_every_nth(change: Change, capacity: radar.Capacity, spacing: Int, rounds: Int) -> F64 {
   size = capacity * 9 / 10
-  var table = Table(capacity), newest = ContactNumber(size), worst = 0.0
-  hear(edit table, numbers_from(1, size))
+  var harbour = Harbour(capacity, size), worst = 0.0
   for _ in 0..rounds {
-    visited = visit(table)
+    visited = visit(harbour.table)
     for place in spacing - 1..visited.size by spacing {
-      newest += 1
       match change {
-        :renumber => table.renumber(visited[place], newest)
-        :reinsert => {
-          contact = table.remove(visited[place]) else panic("a contact that was visited is missing")
-          _ = table.insert(newest, contact)
-        }
+        :renumber => harbour.renumber([visited[place]])
+        :reinsert => harbour.turn_over([visited[place]])
       }
     }
 
-    if table.size != size { panic("a round left {table.size} contacts") }
-    worst = max(worst, table.distances().mean)
+    if harbour.table.size != size { panic("a round left {harbour.table.size} contacts") }
+    worst = max(worst, harbour.table.distances().mean)
   }
 
-  if newest != size + rounds * (size / spacing) { panic("the last number was {newest}") }
+  if harbour.last_number != size + rounds * (size / spacing) {
+    panic("the last number was {harbour.last_number}")
+  }
+
   worst
 }

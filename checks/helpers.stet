@@ -1,6 +1,7 @@
 // Short ways to make a table's calls, and to collect what they give to their closures. The tests
 // share these with choices.stet, which is a program and so can't import a .tests file.
 import radar { Allowance, Contact, ContactNumber, Loss, SweepMs, Table }
+import random
 
 pub fn at(east_cm: i32, north_cm: i32, east_cm_per_s: i16, north_cm_per_s: i16) -> Contact {
   Contact { east_cm, north_cm, east_cm_per_s, north_cm_per_s }
@@ -60,3 +61,7 @@ pub fn Closing.outcome(self) -> ((Int, Int, Int), List<Report>) {
 
 // Returns the numbers in the order that they were reported.
 pub fn Closing.lost_numbers(self) -> List<ContactNumber> { @reports.map(report => report.number) }
+
+pub fn draw_one<T: Copy>(edit rng: random.Rng, options: [T]) -> T {
+  rng.choice(options) else panic("there's nothing to draw from")
+}
