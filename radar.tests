@@ -1,23 +1,12 @@
 import random
-import ./checks/helpers { Closing, Report, close, contents }
-import ./hashes { Hash }
+import ./checks/helpers { Closing, Report, close, contents, draw_one }
+import ./checks/homes { draw_crowd, draw_numbers, home_of, numbers_at }
+import ./hashes
 import ./marks
 import ./model { Entry, Model, Placement }
 
 fn contact_at(east_cm: i32) -> Contact {
   Contact { east_cm, north_cm: 7, east_cm_per_s: -3, north_cm_per_s: 5 }
-}
-
-fn home_of(number: ContactNumber, capacity: Capacity) -> Size {
-  hashes.home(hashes.of(number), capacity)
-}
-
-// A few numbers that have this home.
-fn numbers_at(home: Int, capacity: Capacity, count: Int) -> List<ContactNumber> {
-  first = (home << 32).ceil_div(capacity)
-  found = List.filled_by(count, i => hashes.number_of(Hash(first + i)))
-  expect found.all(number => home_of(number, capacity) == home)
-  found
 }
 
 // A table has no `==`, since part of it only exists in proofs. This compares all the rest.
@@ -384,32 +373,13 @@ test "a small table agrees with a plain list" (capacity: SmallCapacity, steps: L
   }
 }
 
-// Generated steps are too few to make long runs or to overflow a distance. These numbers have their
-// homes in one stretch of the table, which is nearly always over its limit if it's narrow.
-fn crowded_numbers(
-  edit rng: random.Rng,
-  capacity: Capacity,
-  first_home: Int,
-  width: Int,
-) -> List<ContactNumber> {
-  var numbers = List<ContactNumber>()
-  while numbers.size < 400 {
-    hash = rng.between((first_home << 32) / capacity, ((first_home + width) << 32) / capacity - 1)
-    number = hashes.number_of(Hash(hash))
-    if 0 <= home_of(number, capacity) - first_home < width { numbers.push(number) }
-  }
-
-  numbers
-}
-
-fn compare_when_crowded(edit rng: random.Rng, capacity: Capacity, first_home: Int, width: Int) {
-  numbers = crowded_numbers(edit rng, capacity, first_home, width)
+fn compare_when_crowded(edit rng: random.Rng, capacity: Capacity, numbers: [ContactNumber]) {
   var pair = Pair(capacity)
   for number in numbers[..320] { _ = pair.insert(number) }
   for step in 0..300 {
-    number = numbers[rng.below(numbers.size)]
+    number = draw_one(edit rng, numbers)
     if rng.below(4) == 0 { pair.remove(number) } else { _ = pair.insert(number) }
-    pair.look_up(numbers[rng.below(numbers.size)])
+    pair.look_up(draw_one(edit rng, numbers))
 
     // Comparing reads every slot, so a large table is compared less often.
     if step % (if capacity < 1_000 { 10 } else { 100 }) == 0 { pair.compare() }
@@ -422,26 +392,25 @@ fn compare_when_crowded(edit rng: random.Rng, capacity: Capacity, first_home: In
 test "a crowded table agrees with a plain list" (seed: u32) {
   capacity = 320
   var rng = random.new(seed)
-  width = rng.choice([4, 40, 200, capacity]) else panic("the list isn't empty")
-  first_home = rng.choice([0, capacity - width]) else panic("the list isn't empty")
-  compare_when_crowded(edit rng, capacity, first_home, width)
+  crowd = draw_crowd(edit rng, capacity, [4, 40, 200, capacity], [:start, :end])
+  compare_when_crowded(edit rng, capacity, crowd)
 }
 
 test "a crowded table that stores half of each hash agrees with a plain list" (seed: u32) {
   set_time_limit(120s)
   var rng = random.new(seed)
-  width = rng.choice([4, 40, 200, 320]) else panic("the list isn't empty")
   capacity = rng.between(hashes.homes_for_half, 70_000)
-  compare_when_crowded(edit rng, capacity, rng.below(100), width)
+  crowd = draw_crowd(edit rng, capacity, [4, 40, 200, 320], [:near_start])
+  compare_when_crowded(edit rng, capacity, crowd)
 }
 
 // The longest runs end next to the row that the shifts borrow.
 test "a large table that's crowded into its spare slots agrees with a plain list" (seed: u32) {
   set_time_limit(120s)
   var rng = random.new(seed)
-  width = rng.choice([1, 4, 40, 200]) else panic("the list isn't empty")
   capacity = rng.between(hashes.homes_for_half, 100_000)
-  compare_when_crowded(edit rng, capacity, capacity - width, width)
+  crowd = draw_crowd(edit rng, capacity, [1, 4, 40, 200], [:end])
+  compare_when_crowded(edit rng, capacity, crowd)
 }
 
 // Some contacts start near an edge, and a few sweeps take them past it. Each has its own north
@@ -450,8 +419,8 @@ fn Pair.hear(edit self, edit rng: random.Rng, number: ContactNumber) {
   @inserts += 1
   edges = [0, 0, 0, i32.min_value() + 20_000, i32.max_value() - 20_000]
   _ = @store(number, Contact {
-    east_cm: edges[rng.below(edges.size)],
-    north_cm: edges[rng.below(edges.size)],
+    east_cm: draw_one(edit rng, edges),
+    north_cm: draw_one(edit rng, edges),
     east_cm_per_s: i16(rng.between(-2_000, 2_000)),
     north_cm_per_s: i16(if rng.below(2) == 0 { @inserts } else { -@inserts }),
   })
@@ -465,7 +434,7 @@ fn compare_over_sweeps(edit rng: random.Rng, capacity: Capacity, numbers: [Conta
     tenths_heard = if sweep == 0 { 10 } else { rng.between(0, 10) }
     for number in numbers {
       if rng.below(10) < tenths_heard { pair.hear(edit rng, number) }
-      other = numbers[rng.below(numbers.size)]
+      other = draw_one(edit rng, numbers)
       match rng.below(20) {
         0 => pair.remove(other)
         1 => pair.change(other, i32(rng.between(-1_000, 1_000)))
@@ -487,11 +456,9 @@ test "closings of a small table agree with a plain list" (capacity: SmallCapacit
 test "closings of a crowded table agree with a plain list" (seed: u32) {
   set_time_limit(120s)
   var rng = random.new(seed)
-  capacity = [320, hashes.homes_for_half + 3][rng.below(2)]
-  width = [1, 4, 40, 200, 320][rng.below(5)]
-  first_home = [0, capacity - width][rng.below(2)]
-  numbers = crowded_numbers(edit rng, capacity, first_home, width)
-  compare_over_sweeps(edit rng, capacity, numbers)
+  capacity = draw_one(edit rng, [320, hashes.homes_for_half + 3])
+  crowd = draw_crowd(edit rng, capacity, [1, 4, 40, 200, 320], [:start, :end])
+  compare_over_sweeps(edit rng, capacity, crowd)
 }
 
 // Insertions keep the stretch at its limit, so whether a new number fits depends on where the old
@@ -499,11 +466,9 @@ test "closings of a crowded table agree with a plain list" (seed: u32) {
 test "renumberings in a crowded table agree with a plain list" (seed: u32) {
   set_time_limit(120s)
   var rng = random.new(seed)
-  capacity = [300, 400, hashes.homes_for_half + 3][rng.below(3)]
-  width = [1, 4, 40, 80][rng.below(4)]
-  first_home = [0, 100, capacity - width][rng.below(3)]
-  numbers = crowded_numbers(edit rng, capacity, 0, capacity)[..40]
-    + crowded_numbers(edit rng, capacity, first_home, width)
+  capacity = draw_one(edit rng, [300, 400, hashes.homes_for_half + 3])
+  numbers = draw_numbers(edit rng, capacity, 0, capacity)[..40]
+    + draw_crowd(edit rng, capacity, [1, 4, 40, 80], [:start, :near_start, :end])
   var pair = Pair(capacity)
   for i, number in numbers[20..360] {
     pair.hear(edit rng, number)
@@ -511,8 +476,8 @@ test "renumberings in a crowded table agree with a plain list" (seed: u32) {
   }
 
   for _ in 0..100 {
-    _ = pair.renumber(numbers[rng.below(numbers.size)], numbers[rng.below(numbers.size)])
-    pair.hear(edit rng, numbers[rng.below(numbers.size)])
+    _ = pair.renumber(draw_one(edit rng, numbers), draw_one(edit rng, numbers))
+    pair.hear(edit rng, draw_one(edit rng, numbers))
   }
 
   pair.compare()
