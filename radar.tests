@@ -1,16 +1,12 @@
 import random
-import ./checks/helpers { Closing, Report, close, contents, draw_one }
+import ./checks/helpers { contact_at, contents, draw_one }
 import ./checks/homes { draw_crowd, draw_numbers, home_of, numbers_at }
+import ./checks/pair { Pair }
 import ./hashes
-import ./marks
-import ./model { Entry, Model, Placement }
-
-fn contact_at(east_cm: i32) -> Contact {
-  Contact { east_cm, north_cm: 7, east_cm_per_s: -3, north_cm_per_s: 5 }
-}
+import ./marks { Mark }
 
 // A table has no `==`, since part of it only exists in proofs. This compares all the rest.
-fn is_same(a: Table, b: Table) -> Bool {
+pub fn is_same(a: Table, b: Table) -> Bool {
   (a.capacity, a.size, a.seed, a.slots.homes) == (b.capacity, b.size, b.seed, b.slots.homes)
     and a.slots.marks == b.slots.marks
     and a.slots.lows == b.slots.lows
@@ -19,112 +15,9 @@ fn is_same(a: Table, b: Table) -> Bool {
     and a.slots.ages == b.slots.ages
 }
 
-// A table and a plain list that take the same steps, and have to give the same answers.
-type Pair { table: Table, model: Model, inserts: i32 = 0 }
+pub fn marks_of(table: Table) -> [Mark] { table.slots.marks }
 
-fn Pair.new(capacity: Capacity) -> Pair {
-  Pair { table: Table(capacity), model: Model { capacity } }
-}
-
-// Every call stores a different contact, so that a stale or misplaced one shows.
-fn Pair.insert(edit self, number: ContactNumber) -> Refusal? {
-  @inserts += 1
-  @store(number, contact_at(@inserts))
-}
-
-fn Pair.store(edit self, number: ContactNumber, contact: Contact) -> Refusal? {
-  entry = Entry { number, home: home_of(number, @table.capacity), contact }
-  replaced = @model.insert(entry) catch expected {
-    before = copy @table
-    _ = @table.insert(number, contact) catch refusal {
-      expect refusal == expected and is_same(@table, before)
-      return refusal
-    }
-
-    panic("number {number} should have been refused: {expected}")
-  }
-
-  expect @table.insert(number, contact) == replaced
-  none
-}
-
-fn Pair.fill(edit self, numbers: [ContactNumber]) {
-  for number in numbers { expect @insert(number) is none }
-}
-
-fn Pair.remove(edit self, number: ContactNumber) {
-  expect @table.remove(number) == @model.remove(number)
-  expect @table.get(number) is none
-}
-
-fn Pair.renumber(
-  edit self,
-  old_number: ContactNumber,
-  new_number: ContactNumber,
-) -> RenumberRefusal? {
-  _ = @model.renumber(old_number, new_number, home_of(new_number, @table.capacity)) catch expected {
-    before = copy @table
-    _ = @table.renumber(old_number, new_number) catch refusal {
-      expect refusal == expected and is_same(@table, before)
-      return refusal
-    }
-
-    panic("renumbering {old_number} to {new_number} should have been refused: {expected}")
-  }
-
-  expect @table.renumber(old_number, new_number) succeeds
-  @look_up(old_number)
-  @look_up(new_number)
-  none
-}
-
-fn Pair.look_up(self, number: ContactNumber) {
-  expect @table.get(number) == @model.get(number)
-  expect @table.misses(number) == @model.misses(number)
-}
-
-fn Pair.change(edit self, number: ContactNumber, east_cm: i32) {
-  if edit @table.get(number) is some(contact) { contact.east_cm = east_cm }
-  for edit entry in @model.entries {
-    if entry.number == number { entry.contact.east_cm = east_cm }
-  }
-}
-
-fn Pair.close_sweep(edit self, length_ms: SweepMs, allowance: Allowance) {
-  var reports = List<Report>()
-  tally = @model.close_sweep(length_ms, allowance, (number, loss, contact) => {
-    reports.push(Report { number, loss, contact })
-  })
-
-  expect close(edit @table, length_ms, allowance).outcome() == Closing { tally, reports }.outcome()
-}
-
-// This goes by the slot's contact. A number that was worked out from its mark would always agree
-// with it.
-fn Pair.number_at(self, slot: Size) -> ContactNumber {
-  contact = @table.slots.items[slot]
-  @model.entries.first_where(entry => entry.contact == contact)?.number
-    else panic("the contact in slot {slot} isn't in the list")
-}
-
-fn Pair.compare(self) {
-  expect @table.size == @model.entries.size
-  for entry in @model.entries {
-    expect @table.get(entry.number) == entry.contact and @table.misses(entry.number) == entry.misses
-  }
-
-  listed = @model.entries.map(entry => (entry.number, entry.contact))
-  expect contents(@table) == listed.sorted_by(((number, _)) => number)
-
-  // The model lays its contacts out from nothing, so this also shows that history leaves no trace.
-  var expected_marks = List.filled(@table.slots.marks.size, u8(0))
-  for Placement { slot, distance } in @model.placements() {
-    expected_marks[slot] = u8(distance + 1)
-    expect slot - home_of(@number_at(slot), @table.capacity) == distance
-  }
-
-  expect @table.slots.marks == expected_marks
-}
+pub fn contact_in(table: Table, slot: Size) -> Contact { table.slots.items[slot] }
 
 test "a contact is found by its number, and can be replaced or changed in place" {
   var table = Table(10)
@@ -158,8 +51,8 @@ test "an entry that's closer to home is displaced, and a failed search stops at 
   var pair = Pair(10)
   pair.fill([first[0], second[0], first[1]])
   expect [3, 4, 5].map(slot => pair.number_at(slot)) == [first[0], first[1], second[0]]
-  expect pair.table.slots.marks[3..7] == [1, 2, 2, 0]
-  expect marks.find_closer(pair.table.slots.marks, 3) == 5 and pair.table.get(first[2]) is none
+  expect marks_of(pair.table)[3..7] == [1, 2, 2, 0]
+  expect marks.find_closer(marks_of(pair.table), 3) == 5 and pair.table.get(first[2]) is none
 }
 
 test "a full table refuses a new number, but not one that it has" {
@@ -207,7 +100,7 @@ test "a removal shifts the following entries back, but none that's at home" {
   var pair = Pair(10)
   pair.fill(crowd + settled)
   pair.remove(crowd[0])
-  expect pair.table.slots.marks[3..8] == [1, 2, 0, 1, 0]
+  expect marks_of(pair.table)[3..8] == [1, 2, 0, 1, 0]
   pair.remove(crowd[0])
   pair.compare()
 }
@@ -413,19 +306,6 @@ test "a large table that's crowded into its spare slots agrees with a plain list
   compare_when_crowded(edit rng, capacity, crowd)
 }
 
-// Some contacts start near an edge, and a few sweeps take them past it. Each has its own north
-// speed, so that no two are ever the same.
-fn Pair.hear(edit self, edit rng: random.Rng, number: ContactNumber) {
-  @inserts += 1
-  edges = [0, 0, 0, i32.min_value() + 20_000, i32.max_value() - 20_000]
-  _ = @store(number, Contact {
-    east_cm: draw_one(edit rng, edges),
-    north_cm: draw_one(edit rng, edges),
-    east_cm_per_s: i16(rng.between(-2_000, 2_000)),
-    north_cm_per_s: i16(if rng.below(2) == 0 { @inserts } else { -@inserts }),
-  })
-}
-
 // Each sweep hears its own share of the numbers, from none to all, so that a closing can lose
 // anything from one entry of a run to the whole table.
 fn compare_over_sweeps(edit rng: random.Rng, capacity: Capacity, numbers: [ContactNumber]) {
@@ -433,7 +313,7 @@ fn compare_over_sweeps(edit rng: random.Rng, capacity: Capacity, numbers: [Conta
   for sweep in 0..8 {
     tenths_heard = if sweep == 0 { 10 } else { rng.between(0, 10) }
     for number in numbers {
-      if rng.below(10) < tenths_heard { pair.hear(edit rng, number) }
+      if rng.below(10) < tenths_heard { pair.insert_drawn(edit rng, number) }
       other = draw_one(edit rng, numbers)
       match rng.below(20) {
         0 => pair.remove(other)
@@ -471,13 +351,13 @@ test "renumberings in a crowded table agree with a plain list" (seed: u32) {
     + draw_crowd(edit rng, capacity, [1, 4, 40, 80], [:start, :near_start, :end])
   var pair = Pair(capacity)
   for i, number in numbers[20..360] {
-    pair.hear(edit rng, number)
+    pair.insert_drawn(edit rng, number)
     if i % 100 == 0 { pair.close_sweep(1, 100) }
   }
 
   for _ in 0..100 {
     _ = pair.renumber(draw_one(edit rng, numbers), draw_one(edit rng, numbers))
-    pair.hear(edit rng, draw_one(edit rng, numbers))
+    pair.insert_drawn(edit rng, draw_one(edit rng, numbers))
   }
 
   pair.compare()

@@ -7,6 +7,9 @@ pub fn at(east_cm: i32, north_cm: i32, east_cm_per_s: i16, north_cm_per_s: i16) 
   Contact { east_cm, north_cm, east_cm_per_s, north_cm_per_s }
 }
 
+// For a test that only has to tell its contacts apart.
+pub fn contact_at(east_cm: i32) -> Contact { at(east_cm, 7, -3, 5) }
+
 pub const still = at(0, 0, 0, 0)
 pub const eastbound = at(0, 0, 100, 0)
 
