@@ -1,6 +1,12 @@
-// Worked cases, which only use the table's public calls.
-import ./checks/helpers { Report, at, close, eastbound, hear, numbers_from, silent, visit }
-import ./radar { Table }
+// Closing a sweep: worked cases, and then drawn comparisons with a plain list. One contact's fate
+// is tested in sweeps.tests, and the order of the reports in visiting.tests.
+import random
+import ./checks/helpers {
+  Report, at, close, draw_one, eastbound, hear, numbers_from, silent, visit,
+}
+import ./checks/homes { draw_crowd }
+import ./checks/pair { Pair, SmallCapacity }
+import ./radar { Capacity, Table }
 
 test "a contact that isn't heard again coasts for its allowance, and is then lost" {
   var table = Table(10)
@@ -114,4 +120,39 @@ test "a table that's 90% full loses half of its contacts, and then the rest" {
   expect close(edit table, allowance: 0).counts() == (0, 0, 45_000)
   expect table.size == 0 and evens.all(number => table.get(number) is none)
   expect table.distances() == Table(100_000).distances()
+}
+
+// Each sweep hears its own share of the numbers, from none to all, so that a closing can lose
+// anything from one entry of a run to the whole table.
+fn compare_over_sweeps(edit rng: random.Rng, capacity: Capacity, numbers: [ContactNumber]) {
+  var pair = Pair(capacity)
+  for sweep in 0..8 {
+    tenths_heard = if sweep == 0 { 10 } else { rng.between(0, 10) }
+    for number in numbers {
+      if rng.below(10) < tenths_heard { pair.insert_drawn(edit rng, number) }
+      other = draw_one(edit rng, numbers)
+      match rng.below(20) {
+        0 => pair.remove(other)
+        1 => pair.change(other, i32(rng.between(-1_000, 1_000)))
+        2 => _ = pair.renumber(number, other)
+        else => pair.look_up(other)
+      }
+    }
+
+    pair.close_sweep(rng.between(1, 20_000), rng.between(0, 3))
+    pair.compare()
+  }
+}
+
+test "closings of a small table agree with a plain list" (capacity: SmallCapacity, seed: u32) {
+  var rng = random.new(seed)
+  compare_over_sweeps(edit rng, capacity, List.filled_by(16, i => seed +% ContactNumber(i)))
+}
+
+test "closings of a crowded table agree with a plain list" (seed: u32) {
+  set_time_limit(120s)
+  var rng = random.new(seed)
+  capacity = draw_one(edit rng, [320, hashes.homes_for_half + 3])
+  crowd = draw_crowd(edit rng, capacity, [1, 4, 40, 200, 320], [:start, :end])
+  compare_over_sweeps(edit rng, capacity, crowd)
 }

@@ -1,7 +1,7 @@
 import random
 import ./checks/helpers { contact_at, contents, draw_one }
-import ./checks/homes { draw_crowd, draw_numbers, home_of, numbers_at }
-import ./checks/pair { Pair }
+import ./checks/homes { draw_crowd, home_of, numbers_at }
+import ./checks/pair { Pair, SmallCapacity }
 import ./hashes
 import ./marks { Mark }
 
@@ -116,50 +116,6 @@ test "a removal makes room for a contact that was refused" {
   pair.compare()
 }
 
-test "a contact keeps its old number if the new one's home is too crowded" {
-  capacity = each(256, 300, 100_000)
-  crowd = numbers_at(each(0, capacity - 1), capacity, 256)
-  outsider = numbers_at(if home_of(crowd[0], capacity) == 0 { 255 } else { 0 }, capacity, 1)[0]
-  var pair = Pair(capacity)
-  pair.fill(crowd[..255] + [outsider])
-  for _ in 0..2 { pair.close_sweep(2_500, 2) }
-  expect pair.renumber(outsider, crowd[255]) == :distance_overflow
-  expect pair.renumber(outsider, crowd[0]) == :taken
-  expect pair.table.misses(outsider) == 1
-  pair.compare()
-}
-
-// Homes 10 and 11 take every slot within their reach. Home 9 is just before them, and home 12's
-// contact is just after them, as far from home as it can be.
-test "a renumbering can use the room that its old number leaves, if that's within reach" {
-  capacity = each(300, 100_000)
-  var pair = Pair(capacity)
-  for (home, count) in [(9, 1), (10, 100), (11, 156), (12, 1)] {
-    pair.fill(numbers_at(home, capacity, count))
-  }
-
-  old_home = each(9, 10, 11, 12)
-  new_home = each(8, 9, 10, 11, 12, 13)
-  refusal =
-    pair.renumber(numbers_at(old_home, capacity, 1)[0], numbers_at(new_home, capacity, 200)[199])
-  is_crowded = match old_home {
-    9 => 10 <= new_home <= 12
-    12 => 9 <= new_home <= 11
-    else => false
-  }
-
-  expect refusal == if is_crowded { :distance_overflow } else { none }
-  pair.compare()
-}
-
-test "renumbering a contact to its own number doesn't even move it" {
-  crowd = numbers_at(3, 300, 255)
-  var pair = Pair(300)
-  pair.fill(crowd)
-  before = copy pair.table
-  expect pair.renumber(crowd[0], crowd[0]) is none and is_same(pair.table, before)
-}
-
 // Searches and shifts take a row of slots at a time, so a run has to end at each place in a row.
 test "runs of every length are shifted and searched, up to the last spare slot" {
   set_time_limit(120s)
@@ -243,7 +199,6 @@ test "each stops at its closure's first failure" {
   expect calls == 1
 }
 
-type SmallCapacity = Int where 1 <= it <= 12
 type FewNumbers = u32 where it < 16
 
 type Step =
@@ -304,64 +259,6 @@ test "a large table that's crowded into its spare slots agrees with a plain list
   capacity = rng.between(hashes.homes_for_half, 100_000)
   crowd = draw_crowd(edit rng, capacity, [1, 4, 40, 200], [:end])
   compare_when_crowded(edit rng, capacity, crowd)
-}
-
-// Each sweep hears its own share of the numbers, from none to all, so that a closing can lose
-// anything from one entry of a run to the whole table.
-fn compare_over_sweeps(edit rng: random.Rng, capacity: Capacity, numbers: [ContactNumber]) {
-  var pair = Pair(capacity)
-  for sweep in 0..8 {
-    tenths_heard = if sweep == 0 { 10 } else { rng.between(0, 10) }
-    for number in numbers {
-      if rng.below(10) < tenths_heard { pair.insert_drawn(edit rng, number) }
-      other = draw_one(edit rng, numbers)
-      match rng.below(20) {
-        0 => pair.remove(other)
-        1 => pair.change(other, i32(rng.between(-1_000, 1_000)))
-        2 => _ = pair.renumber(number, other)
-        else => pair.look_up(other)
-      }
-    }
-
-    pair.close_sweep(rng.between(1, 20_000), rng.between(0, 3))
-    pair.compare()
-  }
-}
-
-test "closings of a small table agree with a plain list" (capacity: SmallCapacity, seed: u32) {
-  var rng = random.new(seed)
-  compare_over_sweeps(edit rng, capacity, List.filled_by(16, i => seed +% ContactNumber(i)))
-}
-
-test "closings of a crowded table agree with a plain list" (seed: u32) {
-  set_time_limit(120s)
-  var rng = random.new(seed)
-  capacity = draw_one(edit rng, [320, hashes.homes_for_half + 3])
-  crowd = draw_crowd(edit rng, capacity, [1, 4, 40, 200, 320], [:start, :end])
-  compare_over_sweeps(edit rng, capacity, crowd)
-}
-
-// Insertions keep the stretch at its limit, so whether a new number fits depends on where the old
-// one was. Some of the numbers have their homes anywhere in the table.
-test "renumberings in a crowded table agree with a plain list" (seed: u32) {
-  set_time_limit(120s)
-  var rng = random.new(seed)
-  capacity = draw_one(edit rng, [300, 400, hashes.homes_for_half + 3])
-  numbers = draw_numbers(edit rng, capacity, 0, capacity)[..40]
-    + draw_crowd(edit rng, capacity, [1, 4, 40, 80], [:start, :near_start, :end])
-  var pair = Pair(capacity)
-  for i, number in numbers[20..360] {
-    pair.insert_drawn(edit rng, number)
-    if i % 100 == 0 { pair.close_sweep(1, 100) }
-  }
-
-  for _ in 0..100 {
-    _ = pair.renumber(draw_one(edit rng, numbers), draw_one(edit rng, numbers))
-    pair.insert_drawn(edit rng, draw_one(edit rng, numbers))
-  }
-
-  pair.compare()
-  pair.close_sweep(1, 1)
 }
 
 test "every number has a home in the table" (number: ContactNumber, capacity: Capacity) {

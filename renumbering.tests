@@ -1,6 +1,10 @@
-// Worked cases, which only use the table's public calls.
-import ./checks/helpers { at, close, contents, hear, numbers_from, silent }
-import ./radar { ContactNumber, Table }
+// Giving a contact a new number: worked cases, and then crowded tables beside a plain list.
+import random
+import ./checks/helpers { at, close, contents, draw_one, hear, numbers_from, silent }
+import ./checks/homes { draw_crowd, draw_numbers, home_of, numbers_at }
+import ./checks/pair { Pair }
+import ./hashes
+import ./radar { ContactNumber, Table, is_same }
 
 test "a renumbered contact is only known by its new number, and still counts as heard" {
   ferry = at(1000, -500, 600, -3)
@@ -87,4 +91,71 @@ test "every contact of a table that's 90% full is renumbered, and leaves no trac
 
   reports = odds.map(number => silent(number, at(250, 0, 100, 0)))
   expect close(edit table, allowance: 1).outcome() == ((0, 45_000, 45_000), reports)
+}
+
+test "a contact keeps its old number if the new one's home is too crowded" {
+  capacity = each(256, 300, 100_000)
+  crowd = numbers_at(each(0, capacity - 1), capacity, 256)
+  outsider = numbers_at(if home_of(crowd[0], capacity) == 0 { 255 } else { 0 }, capacity, 1)[0]
+  var pair = Pair(capacity)
+  pair.fill(crowd[..255] + [outsider])
+  for _ in 0..2 { pair.close_sweep(2_500, 2) }
+  expect pair.renumber(outsider, crowd[255]) == :distance_overflow
+  expect pair.renumber(outsider, crowd[0]) == :taken
+  expect pair.table.misses(outsider) == 1
+  pair.compare()
+}
+
+// Homes 10 and 11 take every slot within their reach. Home 9 is just before them, and home 12's
+// contact is just after them, as far from home as it can be.
+test "a renumbering can use the room that its old number leaves, if that's within reach" {
+  capacity = each(300, 100_000)
+  var pair = Pair(capacity)
+  for (home, count) in [(9, 1), (10, 100), (11, 156), (12, 1)] {
+    pair.fill(numbers_at(home, capacity, count))
+  }
+
+  old_home = each(9, 10, 11, 12)
+  new_home = each(8, 9, 10, 11, 12, 13)
+  refusal =
+    pair.renumber(numbers_at(old_home, capacity, 1)[0], numbers_at(new_home, capacity, 200)[199])
+  is_crowded = match old_home {
+    9 => 10 <= new_home <= 12
+    12 => 9 <= new_home <= 11
+    else => false
+  }
+
+  expect refusal == if is_crowded { :distance_overflow } else { none }
+  pair.compare()
+}
+
+test "renumbering a contact to its own number doesn't even move it" {
+  crowd = numbers_at(3, 300, 255)
+  var pair = Pair(300)
+  pair.fill(crowd)
+  before = copy pair.table
+  expect pair.renumber(crowd[0], crowd[0]) is none and is_same(pair.table, before)
+}
+
+// Insertions keep the stretch at its limit, so whether a new number fits depends on where the old
+// one was. Some of the numbers have their homes anywhere in the table.
+test "renumberings in a crowded table agree with a plain list" (seed: u32) {
+  set_time_limit(120s)
+  var rng = random.new(seed)
+  capacity = draw_one(edit rng, [300, 400, hashes.homes_for_half + 3])
+  numbers = draw_numbers(edit rng, capacity, 0, capacity)[..40]
+    + draw_crowd(edit rng, capacity, [1, 4, 40, 80], [:start, :near_start, :end])
+  var pair = Pair(capacity)
+  for i, number in numbers[20..360] {
+    pair.insert_drawn(edit rng, number)
+    if i % 100 == 0 { pair.close_sweep(1, 100) }
+  }
+
+  for _ in 0..100 {
+    _ = pair.renumber(draw_one(edit rng, numbers), draw_one(edit rng, numbers))
+    pair.insert_drawn(edit rng, draw_one(edit rng, numbers))
+  }
+
+  pair.compare()
+  pair.close_sweep(1, 1)
 }

@@ -9,6 +9,9 @@ import ../radar {
 import ./helpers { Closing, Report, close, contact_at, contents, draw_one }
 import ./homes { home_of }
 
+// A table this small is often full after a few drawn steps.
+pub type SmallCapacity = Int where 1 <= it <= 12
+
 pub type Pair { pub readonly table: Table, model: Model, inserts: i32 = 0 }
 
 pub fn Pair.new(capacity: Capacity) -> Pair {
