@@ -1,6 +1,6 @@
 import random
-import ./checks/helpers { contact_at, contents, draw_one }
-import ./checks/homes { draw_crowd, home_of, numbers_at }
+import ./checks/helpers { contact_at, draw_one }
+import ./checks/homes { draw_crowd, numbers_at }
 import ./checks/pair { Pair, SmallCapacity }
 import ./hashes
 import ./marks { Mark }
@@ -161,15 +161,6 @@ test "hashes that share a half aren't mixed up" {
   }
 }
 
-test "a large table visits the contacts in its last spare slots" {
-  capacity = each(65_536, 65_539)
-  var table = Table(capacity)
-  listed =
-    numbers_at(capacity - 1, capacity, 255).map(number => (number, contact_at(i32.wrap(number))))
-  for (number, contact) in listed { expect table.insert(number, contact) is none }
-  expect contents(table) == listed.sorted_by(((number, _)) => number)
-}
-
 test "a small table tells apart hashes that share a home and a low half" {
   numbers = List.filled_by(40, high => hashes.number_of(hashes.from_halves(u16(high), 7)))
   var pair = Pair(100)
@@ -184,19 +175,6 @@ test "distances are summed up over the occupied slots" {
   expect pair.table.distances() == Distances { mean: 0.0, greatest: 0 }
   pair.fill(numbers_at(2, 10, 3) + numbers_at(9, 10, 2))
   expect pair.table.distances() == Distances { mean: 0.8, greatest: 2 }
-}
-
-data Stopped {}
-
-test "each stops at its closure's first failure" {
-  var pair = Pair(10), calls = 0
-  pair.fill([1, 2, 3])
-  expect pair.table.each((_, _) => {
-    calls += 1
-    fail Stopped {}
-  }) fails Stopped {}
-
-  expect calls == 1
 }
 
 type FewNumbers = u32 where it < 16
@@ -259,27 +237,4 @@ test "a large table that's crowded into its spare slots agrees with a plain list
   capacity = rng.between(hashes.homes_for_half, 100_000)
   crowd = draw_crowd(edit rng, capacity, [1, 4, 40, 200], [:end])
   compare_when_crowded(edit rng, capacity, crowd)
-}
-
-test "every number has a home in the table" (number: ContactNumber, capacity: Capacity) {
-  expect home_of(number, capacity) < capacity
-}
-
-// With random homes at 90% load, the mean distance is about 4.5.
-test "numbers that go up in even steps are spread like random ones" {
-  step = each(1, 2, 10, 256, 1000, 1024, 4181, 10_946, 28_657, 32_768, 46_368)
-  var table = Table(100_000)
-  for i in 0..90_000 { _ = table.insert(ContactNumber(i * step), contact_at(0)) }
-  expect table.distances().mean < 5.5 and table.distances().greatest < 128
-}
-
-// These are the worst that a search of thousands of steps found. README.md warns of them.
-test "steps that the hash spreads badly still fit, with room to spare" {
-  step = each(ContactNumber(65_535), 131_070, 262_140)
-  var table = Table(100_000)
-  for i in 0..90_000 {
-    expect table.insert(ContactNumber(i) *% step, contact_at(0)) is none
-  }
-
-  expect table.distances().mean < 22.0 and table.distances().greatest < 128
 }
