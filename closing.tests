@@ -77,6 +77,32 @@ test "a refused insertion hears nothing, and a lost contact's room is free at on
   expect table.insert(3, eastbound) is none
 }
 
+test "a number that's removed and inserted again has none of its old misses" {
+  var table = Table(10)
+  hear(edit table, [1, 2])
+  for _ in 0..3 { _ = close(edit table) }
+  expect table.misses(1) == 2 and table.misses(2) == 2
+  expect table.remove(1) == at(500, 0, 100, 0)
+  expect table.insert(1, at(7, 0, 100, 0)) is none
+  hear(edit table, [3])
+  expect table.remove(3) is not none
+  expect table.remove(2) is not none
+  expect close(edit table).outcome() == ((1, 0, 0), [])
+  expect table.size == 1 and table.misses(1) == 0
+}
+
+test "a still contact in the corner of the range is only lost by silence" {
+  corner = at(2_147_483_647, -2_147_483_648, 0, 0)
+  var table = Table(1)
+  expect table.insert(0, corner) is none
+  expect table.insert(1, eastbound) fails :full
+  expect close(edit table, allowance: 1).outcome() == ((1, 0, 0), [])
+  expect close(edit table, allowance: 1).outcome() == ((0, 1, 0), [])
+  expect table.renumber(0, 4_294_967_295) succeeds
+  expect close(edit table, allowance: 1).outcome() == ((0, 0, 1), [silent(4_294_967_295, corner)])
+  expect table.insert(1, eastbound) is none
+}
+
 test "the fastest contact coasts through a hundred of the longest sweeps" {
   var table = Table(10)
   _ = table.insert(1, at(0, 0, 32_767, -32_768))

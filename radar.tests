@@ -61,6 +61,15 @@ test "distances are summed up over the occupied slots" {
   expect pair.table.distances() == Distances { mean: 0.8, greatest: 2 }
 }
 
+test "each refusal says what went wrong" {
+  too_far = "a contact would be more than 254 slots from its home"
+  expect Refusal.full.text() == "the contact table is full"
+  expect Refusal.distance_overflow.text() == too_far
+  expect RenumberRefusal.unknown.text() == "no contact has the old number"
+  expect RenumberRefusal.taken.text() == "another contact has the new number"
+  expect RenumberRefusal.distance_overflow.text() == too_far
+}
+
 type FewNumbers = u32 where it < 16
 
 type Step =

@@ -27,6 +27,53 @@ test "each stops at its closure's first failure" {
   expect calls == 1
 }
 
+fn table_of_a_hundred() -> Table {
+  var table = Table(100)
+  hear(edit table, numbers_from(1, 100), still)
+  table
+}
+
+data StoppedAt { number: ContactNumber }
+
+test "a visit that fails partway has the failure of that call" {
+  table = table_of_a_hundred()
+  third = visit(table)[2]
+  var calls = 0
+  expect table.each((number, _) => {
+    calls += 1
+    if calls == 3 { fail StoppedAt { number } }
+  }) fails StoppedAt { number: third }
+
+  expect calls == 3
+}
+
+test "a visit of an empty table never calls its closure" {
+  expect visit(Table(each(1, 100, 100_000))).is_empty()
+}
+
+test "calls that move no entry leave the order of a visit as it was" {
+  var table = table_of_a_hundred()
+  before = visit(table)
+  expect table.insert(5, contact_at(5)) == still
+  edit sixth = table.get(6) else panic("the table has 1 to 100")
+  sixth.east_cm = 6
+  expect table.insert(101, still) fails :full
+  expect table.remove(101) is none
+  expect table.renumber(7, 7) succeeds
+  expect table.renumber(7, 8) fails :taken
+  expect visit(table) == before
+}
+
+test "a copy has the same order, and closing it doesn't touch the original" {
+  var original = table_of_a_hundred(), copied = copy original
+  order = visit(original)
+  expect visit(copied) == order
+  for _ in 0..2 { _ = close(edit copied, allowance: 0) }
+  expect copied.size == 0 and visit(copied).is_empty()
+  expect original.size == 100 and visit(original) == order
+  expect close(edit original).counts() == (100, 0, 0)
+}
+
 type Call = insert | remove | renumber | close_sweep
 
 // Otherwise a tracker that only ever made that one call would keep choosing the same slots.
