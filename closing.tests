@@ -4,8 +4,8 @@ import random
 import ./checks/helpers {
   Report, at, close, draw_one, eastbound, hear, numbers_from, silent, visit,
 }
-import ./checks/homes { draw_crowd }
-import ./checks/pair { Pair, SmallCapacity }
+import ./homes { draw_crowd }
+import ./pair { Pair, SmallCapacity }
 import ./radar { Capacity, Table }
 
 test "a contact that isn't heard again coasts for its allowance, and is then lost" {

@@ -1,6 +1,6 @@
 // That a hash can be undone, and that it spreads numbers well.
 import ./checks/helpers { still }
-import ./checks/homes { home_of }
+import ./homes { home_of }
 import ./radar { Capacity, ContactNumber, Table }
 
 type ManyHomes = Int where homes_for_half <= it <= 1 << 32

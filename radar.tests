@@ -1,8 +1,8 @@
 // The table's everyday calls. Each larger subject has a file of its own, which AGENTS.md lists.
 import ./checks/helpers { contact_at }
-import ./checks/homes { numbers_at }
-import ./checks/pair { Pair, SmallCapacity }
+import ./homes { numbers_at }
 import ./marks { Mark }
+import ./pair { Pair, SmallCapacity }
 
 // Only this file can read a table's private fields, so it does that for the other tests.
 

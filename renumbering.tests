@@ -1,9 +1,9 @@
 // Giving a contact a new number: worked cases, and then crowded tables beside a plain list.
 import random
 import ./checks/helpers { at, close, contents, draw_one, hear, numbers_from, silent }
-import ./checks/homes { draw_crowd, draw_numbers, home_of, numbers_at }
-import ./checks/pair { Pair }
 import ./hashes
+import ./homes { draw_crowd, draw_numbers, home_of, numbers_at }
+import ./pair { Pair }
 import ./radar { ContactNumber, Table, is_same }
 
 test "a renumbered contact is only known by its new number, and still counts as heard" {

@@ -2,10 +2,10 @@
 // cases, and then drawn comparisons with a plain list.
 import random
 import ./checks/helpers { draw_one }
-import ./checks/homes { draw_crowd, numbers_at }
-import ./checks/pair { Pair }
 import ./hashes
+import ./homes { draw_crowd, numbers_at }
 import ./marks
+import ./pair { Pair }
 import ./radar { Capacity, ContactNumber, marks_of }
 
 test "an entry that's closer to home is displaced, and a failed search stops at it" {

@@ -2,7 +2,7 @@
 // contacts is tested in choosing.tests.
 import ./checks/harbour { Harbour }
 import ./checks/helpers { Closing, close, contact_at, contents, hear, numbers_from, still, visit }
-import ./checks/homes { numbers_at }
+import ./homes { numbers_at }
 import ./radar { ContactNumber, Table }
 
 test "a large table visits the contacts in its last spare slots" {

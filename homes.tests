@@ -1,8 +1,8 @@
 // Makes up numbers whose homes are where a test wants them.
 import random
-import ../hashes { Hash }
-import ../radar { Capacity, ContactNumber }
-import ./helpers { draw_one }
+import ./checks/helpers { draw_one }
+import ./hashes { Hash }
+import ./radar { Capacity, ContactNumber }
 
 pub fn home_of(number: ContactNumber, capacity: Capacity) -> Size {
   hashes.home(hashes.of(number), capacity)

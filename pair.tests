@@ -1,13 +1,13 @@
 // A table and the plain list of model.tests, which take the same steps and have to give the same
 // answers.
 import random
-import ../model { Entry, Model, Placement }
-import ../radar {
+import ./checks/helpers { Closing, Report, close, contact_at, contents, draw_one }
+import ./homes { home_of }
+import ./model { Entry, Model, Placement }
+import ./radar {
   Allowance, Capacity, Contact, ContactNumber, Refusal, RenumberRefusal, SweepMs, Table, contact_in,
   is_same, marks_of,
 }
-import ./helpers { Closing, Report, close, contact_at, contents, draw_one }
-import ./homes { home_of }
 
 // A table this small is often full after a few drawn steps.
 pub type SmallCapacity = Int where 1 <= it <= 12
