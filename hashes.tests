@@ -41,7 +41,7 @@ test "numbers that go up in even steps are spread like random ones" {
 }
 
 // These are the worst that a search of thousands of steps found. README.md warns of them.
-test "steps that the hash spreads badly still fit, with room to spare" {
+test "steps that the hash spreads badly still fit easily" {
   step = each(ContactNumber(65_535), 131_070, 262_140)
   var table = Table(100_000)
   for i in 0..90_000 { expect table.insert(ContactNumber(i) *% step, still) is none }

@@ -65,7 +65,7 @@ pub type Table {
   pub readonly capacity: Capacity,
   pub readonly size: Size,
   slots: Slots<Contact>,
-  // Picks the order of a visit and of reports. Each call that moves entries has to stir it.
+  // Picks the order of a visit and of reports. Each call that moves entries has to change it.
   seed: Seed,
 } where size <= capacity, slots.homes == capacity
   claim @slots.is_valid()
@@ -174,8 +174,8 @@ pub inline fn Table.remove(edit self, number: ContactNumber) -> Contact? {
   removed
 }
 
-// Gives a contact a new number. It keeps its misses and whether it was heard, and needs no free
-// room.
+// Gives a contact a new number. It keeps its misses and whether it was heard, and the table may
+// be full.
 pub simd fn Table.renumber(edit self, old_number: ContactNumber, new_number: ContactNumber)
     fails RenumberRefusal {
   spec is_known = old @get(old_number) is not none
@@ -213,14 +213,14 @@ pub simd fn Table.renumber(edit self, old_number: ContactNumber, new_number: Con
   if @slots.find(hash) is not none { fail :taken }
 
   // This is settled before anything moves, so that a refusal can't lose the contact.
-  if not @slots.has_room_without(slot, hashes.home(hash, @capacity)) { fail :distance_overflow }
+  if not @slots.fits_without(slot, hashes.home(hash, @capacity)) { fail :distance_overflow }
 
   contact = @slots.items[slot]
   age = @slots.ages[slot]
   @slots.shift_back(slot)
   proof @slots.after_removal(old @slots, slot, hashes.of(old_number))
   proof @slots.crowded_after_removal(old @slots, slot)
-  if not @slots.add(hash, contact, age) { panic("there was room for the new number") }
+  if not @slots.add(hash, contact, age) { panic("the new number was found to fit") }
   @seed = tours.stir(@seed, hash)
   proof @keeps_all_but(old self, old_number, new_number)
 }
@@ -262,7 +262,9 @@ pub fn Table.close_sweep(
 fn Table.apply_fates(edit self, sweep: Sweep) -> Tally {
   tally = closing.apply(edit @slots, sweep)
   @size -= tally.lost
-  @seed = tours.stir(@seed, 0)
+
+  // There's no hash to stir in, since those of the lost entries were stirred in when they came.
+  @seed = tours.advance(@seed)
   tally
 }
 

@@ -108,7 +108,7 @@ test "a contact keeps its old number if the new one's home is too crowded" {
 
 // Homes 10 and 11 take every slot within their reach. Home 9 is just before them, and home 12's
 // contact is just after them, as far from home as it can be.
-test "a renumbering can use the room that its old number leaves, if that's within reach" {
+test "a renumbering can use the slot that its old number leaves, if that's within reach" {
   capacity = each(300, 100_000)
   var pair = Pair(capacity)
   for (home, count) in [(9, 1), (10, 100), (11, 156), (12, 1)] {

@@ -25,7 +25,9 @@ spec fn Slots.has_true_distances(self) -> Bool {
 }
 
 spec fn Slots.has_true_halves(self) -> Bool {
-  every slot, mark in @marks { mark == marks.empty or @has_halves_of(slot, @keys[slot]) }
+  every slot, mark in @marks {
+    mark == marks.empty or @has_halves_of(slot, @whole_hashes[slot])
+  }
 }
 
 // Robin Hood's rule: an entry never lies past an empty slot, or past an entry with a later home.
@@ -54,7 +56,7 @@ spec fn Slots.has_rising_homes(self) -> Bool {
 spec fn Slots.has_no_doubles(self) -> Bool {
   every later in 0..@marks.size {
     every slot in 0..later {
-      @marks[later] == marks.empty or not @holds(slot, @keys[later])
+      @marks[later] == marks.empty or not @holds(slot, @whole_hashes[later])
     }
   }
 }
@@ -63,11 +65,11 @@ spec fn Slots.has_no_doubles(self) -> Bool {
 pub spec fn Slots.home_at(self, slot: Int) -> Int {
   require 0 <= slot < @marks.size
 
-  hashes.home(@keys[slot], @homes)
+  hashes.home(@whole_hashes[slot], @homes)
 }
 
 pub spec fn Slots.holds(self, slot: Int, hash: Hash) -> Bool {
-  0 <= slot < @marks.size and @marks[slot] != marks.empty and @keys[slot] == hash
+  0 <= slot < @marks.size and @marks[slot] != marks.empty and @whole_hashes[slot] == hash
 }
 
 // Where a search of every slot would find this hash.
@@ -233,8 +235,9 @@ pub spec fn Slots.has_filled(
 pub spec fn Slots.has_passed(self, earlier: Slots<Item>, slot: Int) -> Bool {
   require @homes == earlier.homes, 0 <= slot < @marks.size
 
-  @is_same_from(earlier, slot + 1)
-    and every other: Hash { other == earlier.keys[slot] or @agrees_on(earlier, other) }
+  @is_same_from(earlier, slot + 1) and every other: Hash {
+    other == earlier.whole_hashes[slot] or @agrees_on(earlier, other)
+  }
 }
 
 pub spec fn Slots.is_same_from(self, earlier: Slots<Item>, start: Int) -> Bool {
@@ -258,15 +261,15 @@ spec fn Slots.has_entry_of(self, earlier: Slots<Item>, from: Int, to: Int) -> Bo
   require @homes == earlier.homes, 0 <= from, 0 <= to < @marks.size
 
   from < @marks.size
-    and @keys[to] == earlier.keys[from]
+    and @whole_hashes[to] == earlier.whole_hashes[from]
     and @lows[to] == earlier.lows[from]
     and (not stores_highs(@homes) or @highs[to] == earlier.highs[from])
     and identical(@items[to], earlier.items[from])
     and @ages[to] == earlier.ages[from]
 }
 
-spec fn moved(keys: [Hash], from: Int, to: Int, count: Int) -> [Hash] {
-  require 0 <= from, 0 <= to, 0 <= count, from + count <= keys.size, to + count <= keys.size
+spec fn moved(list: [Hash], from: Int, to: Int, count: Int) -> [Hash] {
+  require 0 <= from, 0 <= to, 0 <= count, from + count <= list.size, to + count <= list.size
 
-  keys[..to] + keys[from..from + count] + keys[to + count..]
+  list[..to] + list[from..from + count] + list[to + count..]
 }

@@ -21,7 +21,7 @@ pub type Slots<Item: Plain> {
   pub ages: List<Age>,
   // The whole hash that each entry was stored with. Claims judge the marks and the halves by this,
   // since a hash that's worked out from a mark would agree with that mark even if it was wrong.
-  pub readonly keys: ProofOnly<List<Hash>>,
+  pub readonly whole_hashes: ProofOnly<List<Hash>>,
 }
   where 1 <= homes <= 1 << 32,
     marks.size == homes + spare_slots,
@@ -29,7 +29,7 @@ pub type Slots<Item: Plain> {
     highs.size == if stores_highs(homes) { marks.size } else { 0 },
     items.size == marks.size,
     ages.size == marks.size
-  claim @keys.size == @marks.size
+  claim @whole_hashes.size == @marks.size
 
 // The last run ends within `max_distance + 1` slots of the last home. After that there's room for a
 // window of marks, or for the two rows that `rows.move_part` needs.
@@ -50,7 +50,7 @@ pub fn Slots.new(homes: Int, unused: Item) -> Slots<Item> {
     highs: List.filled(if stores_highs(homes) { count } else { 0 }, u16(0)),
     items: List.filled(count, unused),
     ages: List.filled(count, just_heard),
-    keys: proof_only(range_list(0, count).map(_ => Hash(0))),
+    whole_hashes: proof_only(range_list(0, count).map(_ => Hash(0))),
   }
 }
 
@@ -97,10 +97,10 @@ pub fn Slots.span(self) -> hashes.Span? {
 pub inline fn Slots.hash_at(self, slot: Size, span: hashes.Span?) -> Hash {
   require slot < @marks.size and @marks[slot] != marks.empty
   require span is not none or stores_highs(@homes)
-  claim if @is_valid() and span == @span() { result == @keys[slot] }
+  claim if @is_valid() and span == @span() { result == @whole_hashes[slot] }
 
   known = span else return hashes.from_halves(@highs[slot], @lows[slot])
-  proof if span == @span() { hashes.comes_back_from_home(@keys[slot], @homes) }
+  proof if span == @span() { hashes.comes_back_from_home(@whole_hashes[slot], @homes) }
   hashes.from_home(u32.wrap(slot + 1 - @marks[slot]), known, @lows[slot])
 }
 
@@ -114,7 +114,7 @@ pub inline fn Slots.fill(edit self, slot: Size, distance: Int, hash: Hash, item:
   if stores_highs(@homes) { @highs[slot] = hashes.high_half(hash) }
   @items[slot] = item
   @ages[slot] = age
-  @keys = proof_only(@keys.with_item_at(slot, hash))
+  @whole_hashes = proof_only(@whole_hashes.with_item_at(slot, hash))
 }
 
 // Returns the slot of the entry that has this hash. It gives up where a slot is empty or its entry
@@ -205,8 +205,9 @@ pub inline fn Slots.add(edit self, hash: Hash, item: Item, age: Age) -> Bool {
   true
 }
 
-// Whether an entry with this home could be added, once the one in `leaving` had been removed.
-pub inline fn Slots.has_room_without(self, leaving: Size, home: Size) -> Bool {
+// Whether an entry with this home could be added with no distance overflowing, once the one in
+// `leaving` had been removed.
+pub inline fn Slots.fits_without(self, leaving: Size, home: Size) -> Bool {
   require leaving < @marks.size, home < @homes
   require @marks[@marks.size - window_size - 1] == marks.empty
   spec has_entry = @is_valid() and @marks[leaving] != marks.empty
@@ -219,7 +220,7 @@ pub inline fn Slots.has_room_without(self, leaving: Size, home: Size) -> Bool {
   // Only an entry that's as far from home as it can be is ever in the way, and there's seldom one.
   if marks.find_gap(@marks, home) is not none { return true }
 
-  // Removing an earlier entry makes room if the shift that follows gets as far as this home.
+  // Removing an earlier entry is enough if the shift that follows gets as far as this home.
   if leaving < home and @marks[leaving + 1..=home].all(mark => marks.is_at_least(mark, 1)) {
     return true
   }
@@ -301,7 +302,7 @@ pub inline fn Slots.vacate(edit self, slot: Size, first_free: ProofOnly<Size>) {
     @has_passed(old self, slot) and @is_valid_around(first_free, slot + 1)
   }
 
-  claim if was_valid { @slot_of((old @keys)[slot]) is none }
+  claim if was_valid { @slot_of((old @whole_hashes)[slot]) is none }
   claim if was_valid { marks.occupied(@marks) == marks.occupied(old @marks) - 1 }
 
   @marks[slot] = marks.empty
@@ -311,7 +312,7 @@ pub inline fn Slots.vacate(edit self, slot: Size, first_free: ProofOnly<Size>) {
 // later. The slots from first_free up to it have to be empty. Returns its new slot.
 pub inline fn Slots.settle(edit self, slot: Size, first_free: Size, item: Item, age: Age) -> Size {
   spec was_valid = (old self).is_valid_around(first_free, slot)
-  spec hash = (old @keys)[slot]
+  spec hash = (old @whole_hashes)[slot]
   require first_free <= slot < @marks.size and @marks[slot] != marks.empty
   claim @homes == old @homes and result <= slot
   claim if was_valid {
@@ -332,7 +333,7 @@ pub inline fn Slots.settle(edit self, slot: Size, first_free: Size, item: Item, 
   if stores_highs(@homes) { @highs[to] = @highs[slot] }
   @items[to] = item
   @ages[to] = age
-  @keys = proof_only(@keys.with_item_at(to, @keys[slot]))
+  @whole_hashes = proof_only(@whole_hashes.with_item_at(to, @whole_hashes[slot]))
 
   // The entry is now at home, or else it's just after one whose home is no later.
   prove if was_valid { @is_in_order_before(to + 1) }
@@ -348,7 +349,7 @@ inline fn Slots.move_row(edit self, from: Size, to: Size) {
   if stores_highs(@homes) { rows.move_row(edit @highs, from, to) }
   rows.move_row(edit @items, from, to)
   rows.move_row(edit @ages, from, to)
-  @keys = proof_only(moved(@keys, from, to, row_size))
+  @whole_hashes = proof_only(moved(@whole_hashes, from, to, row_size))
 }
 
 inline fn Slots.move_part(edit self, from: Size, to: Size, count: Part) {
@@ -359,5 +360,5 @@ inline fn Slots.move_part(edit self, from: Size, to: Size, count: Part) {
   if stores_highs(@homes) { rows.move_part(edit @highs, from, to, count) }
   rows.move_part(edit @items, from, to, count)
   rows.move_part(edit @ages, from, to, count)
-  @keys = proof_only(moved(@keys, from, to, count))
+  @whole_hashes = proof_only(moved(@whole_hashes, from, to, count))
 }

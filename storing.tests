@@ -60,7 +60,7 @@ test "a removal shifts the following entries back, but none that's at home" {
   pair.compare()
 }
 
-test "a removal makes room for a contact that was refused" {
+test "a removal lets in a contact that was refused" {
   capacity = each(255, 300, 100_000)
   crowd = numbers_at(capacity - 1, capacity, 256)
   var pair = Pair(capacity)

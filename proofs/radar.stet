@@ -43,7 +43,7 @@ proof fn Table.has_hashes_of(self, other: Table) {
 internal proof fn Table.after_edit(self, before: Table, number: ContactNumber) {
   require @capacity == before.capacity,
     @slots.marks == before.slots.marks,
-    @slots.keys == before.slots.keys
+    @slots.whole_hashes == before.slots.whole_hashes
   require @slots.lows == before.slots.lows,
     @slots.highs == before.slots.highs,
     @slots.ages == before.slots.ages

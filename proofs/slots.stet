@@ -10,7 +10,7 @@ proof fn Slots.matches_are_exact(self, hash: Hash) {
     if @matches(slot, hash, home) { @holds(slot, hash) }
   } by {
     // The mark shows that the entry has this home.
-    hashes.are_told_apart(@keys[slot], hash, @homes)
+    hashes.are_told_apart(@whole_hashes[slot], hash, @homes)
   }
 }
 
@@ -118,7 +118,7 @@ pub proof fn Slots.after_removal(self, before: Slots<Item>, slot: Int, hash: Has
 pub proof fn Slots.before_pass(self) {
   require @is_valid()
   claim @is_valid_around(0, 0)
-  claim every slot, mark in @marks { mark == marks.empty or @slot_of(@keys[slot]) == slot }
+  claim every slot, mark in @marks { mark == marks.empty or @slot_of(@whole_hashes[slot]) == slot }
 }
 
 pub proof fn Slots.after_pass(self, first_free: Int) {
@@ -128,7 +128,10 @@ pub proof fn Slots.after_pass(self, first_free: Int) {
 
 // Changing the items in place moves no entry.
 pub proof fn Slots.after_edit(self, before: Slots<Item>) {
-  require before.is_valid(), @homes == before.homes, @marks == before.marks, @keys == before.keys
+  require before.is_valid(),
+    @homes == before.homes,
+    @marks == before.marks,
+    @whole_hashes == before.whole_hashes
   require @lows == before.lows, @highs == before.highs
   claim @is_valid()
   claim every hash: Hash { @slot_of(hash) == before.slot_of(hash) }
@@ -254,10 +257,10 @@ proof fn Slots.stretch_after_removal(self, before: Slots<Item>, slot: Int, first
 
 pub proof fn Slots.is_only_number_at(self, slot: Int, number: u32) {
   require @is_valid(), 0 <= slot < @marks.size, @marks[slot] != marks.empty
-  require number == hashes.number_of(@keys[slot])
+  require number == hashes.number_of(@whole_hashes[slot])
   claim every other: u32 { (@slot_of(hashes.of(other)) == slot) == (other == number) } by {
     hashes.number_comes_back(other)
-    hashes.hash_comes_back(@keys[slot])
+    hashes.hash_comes_back(@whole_hashes[slot])
   }
 }
 
@@ -289,9 +292,14 @@ proof fn Slots.is_no_further(self, other: Slots<Item>, slot: Int) {
     first = @first_with_home_of(slot)
 
     // The other table has to fit all of those in before this slot.
-    prove every at in first..=slot { first <= (other.slot_of(@keys[at]) else -1) < slot }
+    prove every at in first..=slot { first <= (other.slot_of(@whole_hashes[at]) else -1) < slot }
 
-    pigeonhole_in_range(@keys[first..=slot], hash => other.slot_of(hash) else -1, first, slot)
+    pigeonhole_in_range(
+      @whole_hashes[first..=slot],
+      hash => other.slot_of(hash) else -1,
+      first,
+      slot,
+    )
   }
 }
 

@@ -1,4 +1,4 @@
-// Why a tour goes to every slot once, whatever its keys are: each of its steps can be undone.
+// Why a tour goes to every slot once, whatever its salts are: each of its steps can be undone.
 
 part of tours
 
@@ -63,7 +63,7 @@ spec fn Tour.shuffled(self, cell: Cell, count: Int) -> Cell {
   require @has_cell(cell), 0 <= count <= rounds
   claim @has_cell(result)
 
-  if count == 0 { cell } else { @after_round(@shuffled(cell, count - 1), @keys[count - 1]) }
+  if count == 0 { cell } else { @after_round(@shuffled(cell, count - 1), @salts[count - 1]) }
 }
 
 spec fn Tour.unshuffled(self, cell: Cell, count: Int) -> Cell {
@@ -73,15 +73,15 @@ spec fn Tour.unshuffled(self, cell: Cell, count: Int) -> Cell {
   if count == 0 {
     cell
   } else {
-    @unshuffled(@before_round(cell, @keys[count - 1]), count - 1)
+    @unshuffled(@before_round(cell, @salts[count - 1]), count - 1)
   }
 }
 
-spec fn Tour.before_round(self, cell: Cell, key: u32) -> Cell {
+spec fn Tour.before_round(self, cell: Cell, salt: u32) -> Cell {
   require @has_cell(cell)
   claim @has_cell(result)
 
-  moved = Int(cell.row) - @rotation(cell.column, key)
+  moved = Int(cell.row) - @rotation(cell.column, salt)
   Cell { row: cell.column, column: u32(if moved < 0 { moved + @side() } else { moved }) }
 }
 
@@ -90,7 +90,7 @@ proof fn Tour.undoes_rounds(self, start: Cell, end: Cell, count: Int) {
   claim (@unshuffled(end, count) == start) == (@shuffled(start, count) == end)
 
   if count > 0 {
-    @undoes_rounds(start, @before_round(end, @keys[count - 1]), count - 1)
+    @undoes_rounds(start, @before_round(end, @salts[count - 1]), count - 1)
   }
 }
 
