@@ -122,7 +122,7 @@ Each slot has one byte, which is 0 if it's empty, and otherwise one more than it
 - **`insert` and `remove` are inlined,** which costs a few KB of code for each place that calls them.
 
 ## What's proved
-These hold for every capacity and after any history of calls. The claims are in radar.stet, proved.stet, slots.stet, sweeps.stet and closing.stet, and most of the terms that they use are in slot_rules.stet and closing_rules.stet.
+These hold for every capacity and after any history of calls. The claims are in radar.stet, proved.stet, slots.stet, sweeps.stet, closing.stet and walks.stet, and most of the terms that they use are in slot_rules.stet and closing_rules.stet.
 
 - **Lookups agree with a plain list.** A new table finds nothing. After an insertion or a change in place, `get` finds the new contact, and after a removal it finds none. `insert` and `remove` return what `get` would have. None of these changes the answer for any other number, whether it's in the table or not. So two numbers are never taken for one another, even where a slot has only half of a hash.
 - **`size` is the number of occupied slots.** It goes up by one for a new number, down by one for each contact that's removed or lost, and otherwise stays the same.

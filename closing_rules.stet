@@ -19,29 +19,6 @@ pub spec fn fate_for(entries: Slots<Contact>, sweep: Sweep, number: ContactNumbe
   }
 }
 
-// Whether each lost entry that the tour reaches before this turn has been reported once, and no
-// other number has.
-spec fn has_reported_before(entries: Slots<Contact>, sweep: Sweep, tour: Tour, turn: Int) -> Bool {
-  every number: ContactNumber {
-    call_report(number: number).calls.size
-      == Int(is_lost_before(entries, sweep, number, tour, turn))
-  }
-}
-
-spec fn is_lost_before(
-  entries: Slots<Contact>,
-  sweep: Sweep,
-  number: ContactNumber,
-  tour: Tour,
-  turn: Int,
-) -> Bool {
-  require entries.marks.size <= tour.length()
-
-  entries.slot_of(hashes.of(number)) is some(slot)
-    and fate_at(entries, sweep, slot) is some(:lost(_))
-    and tour.turn_of(slot) < turn
-}
-
 pub spec fn has_met_fate(
   entries: Slots<Contact>,
   before: Slots<Contact>,

@@ -1,7 +1,6 @@
 // This file is only here for its proofs, and the package's users can't import it.
-import ./closing
 import ./radar { Allowance, Contact, ContactNumber, Loss, SweepMs, Table }
-import ./slots
+import ./walks
 
 // `get` lends a place, so it can't have claims of its own.
 pub fn look_up(table: Table, number: ContactNumber) -> Contact? {
@@ -81,7 +80,7 @@ pub fn calls_through_helper(
   claim result == [(number, contact)]
 
   var calls = List<(ContactNumber, Contact)>()
-  slots.call_visit(number, contact, (given, item) => calls.push((given, item)))
+  walks.call_visit(number, contact, (given, item) => calls.push((given, item)))
   calls
 }
 
@@ -89,7 +88,7 @@ pub fn calls_through_helper(
 pub fn fails_through_helper(number: ContactNumber, contact: Contact) {
   claim fails Found { number }
 
-  slots.call_visit(number, contact, (given, _) => fail Found { number: given })
+  walks.call_visit(number, contact, (given, _) => fail Found { number: given })
 }
 
 // A closing allocates only if its closure does.
@@ -111,6 +110,6 @@ pub fn reports_through_helper(
   claim result == [(number, loss, contact)]
 
   var calls = List<(ContactNumber, Loss, Contact)>()
-  closing.call_report(number, loss, contact, (given, why, last) => calls.push((given, why, last)))
+  walks.call_report(number, loss, contact, (given, why, last) => calls.push((given, why, last)))
   calls
 }

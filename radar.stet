@@ -13,6 +13,7 @@ import ./marks { max_distance }
 import ./slots { Slots }
 import ./sweeps { Fate, Sweep, just_heard }
 import ./tours { Seed }
+import ./walks
 
 pub type ContactNumber = u32
 
@@ -243,17 +244,17 @@ pub fn Table.close_sweep(
   claim @size == old @size - result.lost
 
   // Each contact that leaves is reported once, with its reason and as it was, and no other is.
-  claim before closing.call_report(number, loss, contact, _) {
+  claim before walks.call_report(number, loss, contact, _) {
     (old self).fate_of(rules, number) == :lost(loss) and (old self).get(number) == contact
   }
 
   claim every number: ContactNumber {
-    closing.call_report(number: number).calls.size
+    walks.call_report(number: number).calls.size
       == Int((old self).get(number) is not none and @get(number) is none)
   }
 
   sweep = Sweep { length_ms, allowance }
-  closing.report_losses(@slots, sweep, @seed, report)
+  walks.report_losses(@slots, sweep, @seed, report)
   @apply_fates(sweep)
 }
 
@@ -290,18 +291,18 @@ spec fn Table.has_closed(self, earlier: Table, sweep: Sweep, number: ContactNumb
 // that fails.
 pub fn Table.each<E>(self, visit: fn(ContactNumber, Contact) fails E) fails E {
   // Each number in the table is visited once, with its own contact, and no other number is.
-  claim before slots.call_visit<Contact>(number, contact, _) { @get(number) == contact }
+  claim before walks.call_visit(number, contact, _) { @get(number) == contact }
   claim if succeeds {
     every number: ContactNumber {
-      slots.call_visit(number: number).calls.size == Int(@get(number) is not none)
+      walks.call_visit(number: number).calls.size == Int(@get(number) is not none)
     }
   }
 
   // It stops at the first failure, and only then.
-  claim before slots.call_visit { not slots.call_visit failed }
-  claim fails == slots.call_visit failed
+  claim before walks.call_visit { not walks.call_visit failed }
+  claim fails == walks.call_visit failed
 
-  @slots.each(@seed, visit)
+  walks.visit_entries(@slots, @seed, visit)
 }
 
 // Measures how far the entries are from home, by reading every slot's byte.

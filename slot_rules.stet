@@ -113,26 +113,6 @@ pub spec fn Slots.has_added(self, earlier: Slots<Item>, hash: Hash, item: Item, 
     and every other: Hash { other == hash or @agrees_on(earlier, other) }
 }
 
-// Whether each entry has been visited once, and no other number has.
-pub spec fn Slots.has_visited_all(self) -> Bool {
-  every number: u32 {
-    call_visit(number: number).calls.size == Int(@slot_of(hashes.of(number)) is not none)
-  }
-}
-
-// The same, of the entries that the tour reaches before this turn.
-spec fn Slots.has_visited_before(self, tour: Tour, turn: Int) -> Bool {
-  every number: u32 {
-    call_visit(number: number).calls.size == Int(@is_before(number, tour, turn))
-  }
-}
-
-spec fn Slots.is_before(self, number: u32, tour: Tour, turn: Int) -> Bool {
-  require @marks.size <= tour.length()
-
-  @slot_of(hashes.of(number)) is some(slot) and tour.turn_of(slot) < turn
-}
-
 // Whether one more entry with this home couldn't fit, however the entries were arranged. That's so
 // if the home is in a stretch of homes whose entries already take every slot that's within their
 // reach.

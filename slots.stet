@@ -7,7 +7,6 @@ import ./hashes { Hash }
 import ./marks { Mark, max_distance, window_size }
 import ./rows { Part, row_size }
 import ./sweeps { Age, just_heard }
-import ./tours { Seed, Tour, leg_size }
 
 // A slot is the same position in each of the lists, and the rest of it only means something while
 // its mark isn't empty. `lows` and `highs` have the halves of its hash. With enough homes, the high
@@ -35,7 +34,7 @@ pub type Slots<Item: Plain> {
 // window of marks, or for the two rows that `rows.move_part` needs.
 const spare_slots = max_distance + 1 + max(window_size, 2 * row_size)
 
-fn stores_highs(homes: Int) -> Bool { homes < hashes.homes_for_half }
+pub fn stores_highs(homes: Int) -> Bool { homes < hashes.homes_for_half }
 
 pub fn Slots.new(homes: Int, unused: Item) -> Slots<Item> {
   require 1 <= homes <= 1 << 32
@@ -52,40 +51,6 @@ pub fn Slots.new(homes: Int, unused: Item) -> Slots<Item> {
     ages: List.filled(count, just_heard),
     whole_hashes: proof_only(range_list(0, count).map(_ => Hash(0))),
   }
-}
-
-// Calls visit with each entry's number and item, in the order that the seed picks.
-pub fn Slots.each<Item: Plain, E>(self, seed: Seed, visit: fn(u32, Item) fails E) fails E {
-  claim before call_visit<Item>(number, item, _) {
-    if @is_valid() { identical(@item_for(hashes.of(number)), some(item)) }
-  }
-
-  claim if succeeds and @is_valid() { @has_visited_all() }
-  claim before call_visit { not call_visit failed }
-  claim fails == call_visit failed
-
-  span = @span()
-  tour = Tour(@marks.size, seed)
-  for leg in 0..tour.legs() {
-    invariant if @is_valid() { @has_visited_before(tour, leg * leg_size) }
-
-    for lane, slot in tour.slots_in(leg) {
-      invariant if @is_valid() { @has_visited_before(tour, leg * leg_size + lane) }
-
-      proof tour.takes_turns(leg, lane)
-      if slot < @marks.size and @marks[slot] != marks.empty {
-        number = hashes.number_of(@hash_at(slot, span))
-        proof if @is_valid() { @is_only_number_at(slot, number) }
-        call_visit(number, @items[slot], visit)
-      }
-    }
-  }
-}
-
-// A claim can't name a closure's calls, so it names these.
-pub inline fn call_visit<Item: Plain, E>(number: u32, item: Item, visit: fn(u32, Item) fails E)
-    fails E {
-  visit(number, item)
 }
 
 // This is none if the slots have both halves, and so don't need it.
