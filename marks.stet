@@ -1,8 +1,8 @@
 // The byte that each slot has, and what's done to runs of those bytes.
 //
 // A search reads a window of marks at a time and a shift changes a row, and each becomes a vector
-// once it's inlined into a `simd fn`. Either may reach past the end of its run, so the marks have
-// to end with `window_size` empty ones, besides the one that ends the run.
+// once it's inlined into a `simd fn`. Either may reach past the end of its run, so the marks end
+// with a backstop and a margin.
 
 import masks
 import ./rows { Part, row_size }
@@ -20,6 +20,19 @@ claim max_distance + 1 == u8.max_value()
 
 // At 90% load, about one search in a thousand needs a second window.
 pub const window_size = 32
+
+// How many slots follow the backstop: enough for a window that starts there, or for the two rows
+// that `rows.move_part` needs.
+pub const margin = max(window_size, 2 * row_size)
+
+// The first slot that's too far from every home to hold an entry.
+pub fn backstop(marks: [Mark]) -> Int { marks.size - margin - 1 }
+
+// The backstop is always empty. Code that follows a run to its end requires this, and then needs no
+// bounds checks, since the run has to end by there.
+pub inline fn has_backstop(marks: [Mark]) -> Bool {
+  marks.size > margin and marks[backstop(marks)] == empty
+}
 
 pub fn at_distance(distance: Int) -> Mark {
   require 0 <= distance <= max_distance
@@ -54,8 +67,8 @@ pub inline fn find_closer(marks: [Mark], home: Size) -> Size {
 // Returns the first empty slot at or after start, or none if an entry before that is too far from
 // home to be displaced.
 pub inline fn find_gap(marks: [Mark], start: Size) -> Size? {
-  spec last = marks.size - window_size - 1
-  require start + window_size < marks.size and marks[marks.size - window_size - 1] == empty
+  spec last = backstop(marks)
+  require start <= backstop(marks), has_backstop(marks)
   claim if result is some(gap) {
     start <= gap <= last and marks[gap] == empty and can_move(marks, start, gap)
   } else {

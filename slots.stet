@@ -31,9 +31,8 @@ pub type Slots<Item: Plain> {
     ages.size == marks.size
   claim @whole_hashes.size == @marks.size
 
-// The last run ends within `max_distance + 1` slots of the last home. After that there's room for a
-// window of marks, or for the two rows that `rows.move_part` needs.
-const spare_slots = max_distance + 1 + max(window_size, 2 * row_size)
+// After the last home come the slots that its entries can reach, the backstop and the margin.
+const spare_slots = max_distance + 1 + marks.margin
 
 pub fn stores_highs(homes: Int) -> Bool { homes < hashes.homes_for_half }
 

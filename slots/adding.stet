@@ -7,7 +7,7 @@ part of slots
 pub inline fn Slots.add(edit self, hash: Hash, item: Item, age: Age) -> Bool {
   spec before = old self
   spec is_new = before.is_valid() and before.slot_of(hash) is none
-  require @marks[@marks.size - window_size - 1] == marks.empty
+  require marks.has_backstop(@marks)
   claim @homes == before.homes and (result or identical(self, before))
   claim if is_new {
     result == not before.is_crowded_around(hashes.home(hash, @homes))
@@ -52,7 +52,7 @@ pub inline fn Slots.fill(edit self, slot: Size, distance: Int, hash: Hash, item:
 // `leaving` had been removed.
 pub inline fn Slots.fits_without(self, leaving: Size, home: Size) -> Bool {
   require leaving < @marks.size, home < @homes
-  require @marks[@marks.size - window_size - 1] == marks.empty
+  require marks.has_backstop(@marks)
   spec has_entry = @is_valid() and @marks[leaving] != marks.empty
   claim if has_entry {
     result == not @is_crowded_apart_from(@home_at(leaving), home)
@@ -71,7 +71,7 @@ pub inline fn Slots.fits_without(self, leaving: Size, home: Size) -> Bool {
   // Otherwise a slot has to be free before the first such entry whose home is no earlier.
   var slot = home
   while slot != leaving and @marks[slot] != marks.empty {
-    invariant home <= slot < @marks.size - window_size and not (home <= leaving < slot)
+    invariant home <= slot <= marks.backstop(@marks) and not (home <= leaving < slot)
     invariant every passed in home..slot {
       @marks[passed] != marks.empty
         and (passed < home + max_distance or @marks[passed] <= max_distance)

@@ -5,7 +5,7 @@ part of slots
 // Moves the entries in start..gap one slot further from home, beginning with the last. The caller
 // has to fill start anew.
 pub inline fn Slots.shift_forward(edit self, start: Size, gap: Size) {
-  require start <= gap < @marks.size - 2 * row_size
+  require start <= gap <= marks.backstop(@marks)
   claim @homes == old @homes and @has_pushed(old self, start, gap)
 
   part = (gap - start) % row_size
@@ -23,10 +23,9 @@ pub inline fn Slots.shift_forward(edit self, start: Size, gap: Size) {
 // Drops the entry at start, and moves the following ones a slot closer to home, up to the first
 // slot that's empty or whose entry is at home already.
 pub inline fn Slots.shift_back(edit self, start: Size) {
-  spec last = old @marks.size - 2 * row_size - 1
+  spec last = marks.backstop(old @marks)
   spec end = marks.first_settled(old @marks, start + 1) - 1
-  require start + 2 * row_size + 1 < @marks.size
-    and @marks[@marks.size - 2 * row_size - 1] == marks.empty
+  require start < marks.backstop(@marks), marks.has_backstop(@marks)
   claim @homes == old @homes and @has_pulled(old self, start, end, marks.empty)
 
   var slot = start
