@@ -142,7 +142,7 @@ pub inline fn Table.insert(edit self, number: ContactNumber, contact: Contact) -
   if not @slots.add(hash, contact, just_heard) { fail :distance_overflow }
   @size += 1
   @seed = tours.stir(@seed, hash)
-  proof @keeps_others(old self, number)
+  proof @keeps_all_but(old self, number, number)
   none
 }
 
@@ -171,7 +171,7 @@ pub inline fn Table.remove(edit self, number: ContactNumber) -> Contact? {
   proof @slots.crowded_after_removal(old @slots, slot)
   @size -= 1
   @seed = tours.stir(@seed, hashes.of(number))
-  proof @keeps_others(old self, number)
+  proof @keeps_all_but(old self, number, number)
   removed
 }
 

@@ -30,13 +30,9 @@ spec fn Slots.has_true_halves(self) -> Bool {
   }
 }
 
-// Robin Hood's rule: an entry never lies past an empty slot, or past an entry with a later home.
-spec fn Slots.is_in_order(self) -> Bool {
-  every later in 0..@marks.size {
-    every slot in 0..later { @marks[later] - @marks[slot] <= later - slot }
-  }
-}
+spec fn Slots.is_in_order(self) -> Bool { @is_in_order_before(@marks.size) }
 
+// Robin Hood's rule: an entry never lies past an empty slot, or past an entry with a later home.
 spec fn Slots.is_in_order_before(self, end: Int) -> Bool {
   require end <= @marks.size
 

@@ -31,10 +31,6 @@ proof fn inverses_undo(bits: u32) {
   claim (bits *% second_inverse) *% second_factor == bits
 }
 
-pub proof fn comes_back_from_halves(hash: Hash) {
-  claim from_halves(high_half(hash), low_half(hash)) == hash
-}
-
 pub proof fn comes_back_from_home(hash: Hash, homes: Int) {
   require homes_for_half <= homes <= 1 << 32
   claim from_home(u32(home(hash, homes)), span(homes), low_half(hash)) == hash

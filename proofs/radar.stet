@@ -2,19 +2,7 @@
 
 part of radar
 
-proof fn Table.keeps_others(self, before: Table, number: ContactNumber) {
-  require every hash: Hash {
-    hash == hashes.of(number) or @slots.agrees_on(before.slots, hash)
-  }
-
-  claim @get(number) == @slots.item_for(hashes.of(number))
-  claim every other: ContactNumber { other == number or @get(other) == before.get(other) } by {
-    hashes.number_comes_back(number)
-  }
-
-  claim every other: ContactNumber { other == number or @has_hearing_of(before, other) }
-}
-
+// A call that's about just one number gives it as both.
 proof fn Table.keeps_all_but(self, before: Table, first: ContactNumber, second: ContactNumber) {
   require every hash: Hash {
     hash == hashes.of(first) or hash == hashes.of(second) or @slots.agrees_on(before.slots, hash)
@@ -55,5 +43,5 @@ internal proof fn Table.after_edit(self, before: Table, number: ContactNumber) {
   claim every any_number: ContactNumber { @has_hearing_of(before, any_number) }
 
   @slots.after_edit(before.slots)
-  @keeps_others(before, number)
+  @keeps_all_but(before, number, number)
 }
