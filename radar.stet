@@ -220,6 +220,8 @@ pub simd fn Table.renumber(edit self, old_number: ContactNumber, new_number: Con
   age = @slots.ages[slot]
   @slots.shift_back(slot)
   proof @slots.after_removal(old @slots, slot, hashes.of(old_number))
+
+  // The removal has left the new home just as crowded as `fits_without` foresaw.
   proof @slots.crowded_after_removal(old @slots, slot)
   if not @slots.add(hash, contact, age) { panic("the new number was found to fit") }
   @seed = tours.stir(@seed, hash)
