@@ -17,4 +17,3 @@ None.
 
 ## Other rules
 - Two visits have the same order unless a contact was added, removed or renumbered between them, or a sweep was closed. Two tables with the same contacts needn't have the same order.
-- Each step of coasting is rounded by itself, so a slow contact doesn't move at all in short sweeps.
